@@ -1,0 +1,80 @@
+// Reads and writes lists of phrases. The dictionary and the learned phrases share this format.
+
+pub type Weight = Int where it >= 0
+
+pub data Phrase {
+  text: Text,
+  // Each syllable has a space after it, as in "ni hao ". So spellings can be joined as they are,
+  // and those that begin with the same syllables sort together.
+  spelling: Text,
+  // How common the phrase is or, if it was learned, how often it was chosen.
+  weight: Weight,
+}
+
+pub type Fault = not_utf8 | wrong_columns | bad_pinyin | bad_weight
+
+// The first line of a file that couldn't be read. Lines are numbered from 1.
+pub data BadLine { number: Int, fault: Fault }
+
+// Pinyin's longest syllables are zhuang, chuang and shuang.
+pub const max_syllable_size = 6
+
+const separators = ascii_set(" '")
+const byte_order_mark = "\u{feff}"
+
+// Reads lines of a phrase, its pinyin and an optional weight, with tabs between them.
+pub fn parse(file: [u8]) -> List<Phrase> fails BadLine {
+  var phrases = List<Phrase>()
+  for index, bytes in (file.strip_prefix(byte_order_mark) else file).split('\n').list() {
+    number = index + 1
+    line = bytes.trim().utf8() else fail BadLine { number, fault: :not_utf8 }
+    if line.is_empty() or line.starts_with("#") { continue }
+    phrases.push(parse_line(line) catch fault { fail BadLine { number, fault } })
+  }
+
+  phrases
+}
+
+fn parse_line(line: Str) -> Phrase fails Fault {
+  columns = line.split('\t').list()
+  if not 2 <= columns.size <= 3 { fail :wrong_columns }
+  spelling = parse_spelling(columns[1]) else fail :bad_pinyin
+  weight = if columns.size == 2 { 0 } else { parse_weight(columns[2]) else fail :bad_weight }
+  Phrase { text: columns[0].trim(), spelling, weight }
+}
+
+fn parse_weight(column: Str) -> Weight? { Weight.of(try column.trim().to_int()) }
+
+fn parse_spelling(pinyin: Str) -> Text? {
+  var spelling = ""
+  plain = pinyin.replace("ü", "v").lower_ascii()
+  for syllable in plain.split_in(separators) {
+    if syllable.is_empty() { continue }
+    if syllable.size > max_syllable_size or not syllable.bytes.all(c => c is 'a'..='z') {
+      return none
+    }
+
+    spelling.add("{standard_form(syllable)} ")
+  }
+
+  if spelling.is_empty() { none } else { spelling }
+}
+
+// Typists and dictionaries write lüe and nüe with either a u or a v.
+pub fn standard_form(syllable: Str) -> Str {
+  match syllable {
+    "lue" => "lve"
+    "nue" => "nve"
+    else => syllable
+  }
+}
+
+// Writes a file that `parse` reads back.
+pub fn format(phrases: [Phrase]) -> Text {
+  var file = "# phrase, pinyin, weight\n"
+  for phrase in phrases {
+    file.add("{phrase.text}\t{phrase.spelling.trim()}\t{phrase.weight}\n")
+  }
+
+  file
+}

@@ -1,0 +1,32 @@
+test "a file may have a byte order mark, comments, blank lines and either kind of line end" {
+  expect parse("\u{feff}# greetings\r\n\r\n你好\tni hao\t50\r\n西安\tXi'an") == [
+    Phrase { text: "你好", spelling: "ni hao ", weight: 50 },
+    Phrase { text: "西安", spelling: "xi an ", weight: 0 },
+  ]
+}
+
+test parse_spelling {
+  "lü  se"  => some("lv se ")
+  "ce lue"  => some("ce lve ")
+  "nüe"     => some("nve ")
+  "zhuang"  => some("zhuang ")
+  "beijing" => none
+  "ni3"     => none
+  "nǐ"      => none
+  "'"       => none
+}
+
+test "a bad line is reported by its number" {
+  expect parse("你\tni\n\n好 hao 1") fails BadLine { number: 3, fault: :wrong_columns }
+  expect parse("你\tni\t1\t2") fails BadLine { number: 1, fault: :wrong_columns }
+  expect parse("你\t\t1") fails BadLine { number: 1, fault: :bad_pinyin }
+  expect parse(['\n', 0xff, '\t', 'a']) fails BadLine { number: 2, fault: :not_utf8 }
+
+  weight = each("-1", "1.5", "many", "9223372036854775808")
+  expect parse("你\tni\t{weight}") fails BadLine { number: 1, fault: :bad_weight }
+}
+
+test "whatever was read is written so that it reads back" (text: Text, weight: Weight) {
+  phrases = parse("\n{text}\tni'hao\t{weight}") catch _ { return }
+  expect parse(format(phrases)) == phrases
+}
