@@ -1,0 +1,95 @@
+// Finds phrases by their spelling, one syllable at a time.
+
+import ./phrases { Phrase }
+
+// The phrases are sorted by spelling, so the list serves as a trie and needs no index beside it.
+// Phrases that are spelled alike stay in the order in which they came.
+pub type Lexicon { pub readonly phrases: List<Phrase>, pub readonly total_weight: F64 }
+
+pub fn Lexicon.new(take unsorted: List<Phrase>) -> Lexicon {
+  var sorted = unsorted
+  sorted.sort_by(phrase => phrase.spelling[..])
+  total_weight = sorted.sum(phrase => F64(phrase.weight))
+  Lexicon { phrases: sorted, total_weight }
+}
+
+// Adds 1 to a phrase's weight, or adds the phrase if it's new.
+pub fn Lexicon.count_use(edit self, text: Str, spelling: Str) {
+  var at = @phrases.partition_point(phrase => phrase.spelling < spelling)
+  @total_weight += 1.0
+  while at < @phrases.size and @phrases[at].spelling == spelling {
+    if @phrases[at].text == text {
+      // A file may give the largest weight there is. That phrase just stays on top.
+      @phrases[at].weight = @phrases[at].weight.saturating_add(1)
+      return
+    }
+
+    at += 1
+  }
+
+  @phrases.insert(at, Phrase { text, spelling, weight: 1 })
+}
+
+// The phrases whose spellings begin with `prefix`.
+pub type Branch { phrases: [Phrase], pub readonly prefix: [u8] }
+
+pub fn Lexicon.root(self) -> Branch { Branch { phrases: @phrases, prefix: "" } }
+
+// Returns the phrases that have no syllables beyond the prefix.
+pub fn Branch.finished(self) -> [Phrase] {
+  @phrases[..leading_count(@phrases, phrase => phrase.spelling.size == @prefix.size)]
+}
+
+// Returns the branch whose next syllable is exactly this one.
+pub fn Branch.child(self, syllable: Str) -> Branch? {
+  prefix = concat([@prefix, syllable, " "])
+  first_child(starting_with(@phrases, prefix), @prefix.size)
+}
+
+// Returns a branch for each next syllable that begins with these letters.
+pub fn Branch.children(self, letters: Str) -> List<Branch> {
+  var children = List<Branch>(), rest = starting_with(@phrases, concat([@prefix, letters]))
+  while first_child(rest, @prefix.size) is some(child) {
+    decreases rest.size
+
+    rest = rest[child.phrases.size..]
+    children.push(child)
+  }
+
+  children
+}
+
+// Returns the first phrase's branch, down to the syllable that begins at `offset` in its spelling.
+fn first_child(sorted: [Phrase], offset: Size) -> Branch? {
+  claim if result is some(child) { 1 <= child.phrases.size <= sorted.size }
+
+  spelling = (try sorted.first()).spelling.bytes
+  rest = spelling.slice(offset, spelling.size) else panic("a branch's phrases have its prefix")
+  space = rest.find(' ') else panic("each syllable has a space after it")
+  prefix = spelling[..offset + space + 1]
+  others = leading_count(sorted[1..], phrase => phrase.spelling.bytes.starts_with(prefix))
+  Branch { phrases: sorted[..1 + others], prefix }
+}
+
+fn starting_with(sorted: [Phrase], prefix: [u8]) -> [Phrase] {
+  from sorted
+
+  rest = sorted[sorted.partition_point(phrase => phrase.spelling.bytes < prefix)..]
+  rest[..leading_count(rest, phrase => phrase.spelling.bytes.starts_with(prefix))]
+}
+
+// Gives the same answer as `partition_point`. Most runs are short, so searching outward from the
+// front reads far fewer phrases, each of which is likely to be a cache miss.
+fn leading_count(sorted: [Phrase], belongs: fn(Phrase) -> Bool) -> Size {
+  claim result <= sorted.size
+
+  var bound = 1
+  while bound < sorted.size and belongs(sorted[bound]) {
+    invariant bound >= 1
+    decreases sorted.size - bound
+
+    bound *= 2
+  }
+
+  sorted.first_items(bound).partition_point(belongs)
+}
