@@ -1,0 +1,3 @@
+// Helpers that several modules' tests share.
+
+pub fn ascii(text: Str) -> List<Ascii> { text.bytes.map(c => Ascii(c)) }

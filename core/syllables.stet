@@ -1,0 +1,132 @@
+// Splits a run of letters into syllables. Where several splits are equally good, as with fang'an
+// and fan'gan, all of them are kept, and the ranking of phrases decides.
+
+import ./phrases { Phrase, max_syllable_size, standard_form }
+
+// The syllables that a dictionary uses. Each start of one maps to whether it's a syllable itself.
+pub type Syllabary { is_whole: Map<Text, Bool> }
+
+pub fn Syllabary.new(dictionary: [Phrase]) -> Syllabary {
+  var syllables = Set<Text>(), is_whole = Map<Text, Bool>()
+  for phrase in dictionary {
+    for syllable in phrase.spelling.words() { syllables.add(syllable) }
+  }
+
+  for syllable in syllables {
+    for size in 1..=syllable.size {
+      start = syllable.first_bytes(size)
+      is_whole[start] = syllables.has(start)
+    }
+  }
+
+  Syllabary { is_whole }
+}
+
+// Which syllables some letters may stand for.
+pub type Fit =
+  // Just the one that they spell.
+  | whole
+  // The one that they spell or, as a guess, a longer one, like "ha" on the way to "hao".
+  | whole_or_longer
+  // Any that they begin, like "h" or "zhon".
+  | shortened
+  // None.
+  | stray
+
+// Some letters that are read as one syllable.
+pub data Piece {
+  letters: Text,
+  fit: Fit,
+  end: Size,
+  // Where the next piece starts, which is after any apostrophes.
+  next: Size,
+}
+
+// The best splits of what was typed, as the pieces that start at each position, shortest first.
+pub type Splits { pub readonly typed: List<Ascii>, pub readonly pieces: List<List<Piece>> }
+
+pub fn Syllabary.split(self, typed: [Ascii]) -> Splits {
+  var pieces = List.filled(typed.size, List<Piece>())
+
+  // For each position, the flaws in the best split of everything from there on.
+  var flaws = List.filled(typed.size + 1, 0)
+  for start in reverse 0..typed.size {
+    if typed[start] == '\'' { continue }
+    options = @pieces_at(typed, start)
+    fewest = options.map(piece => piece.flaws() + flaws[piece.next]).min()
+      else panic("a letter always starts a piece")
+
+    pieces[start] = options.filter(piece => piece.flaws() + flaws[piece.next] == fewest)
+    flaws[start] = fewest
+  }
+
+  Splits { typed, pieces }
+}
+
+fn Syllabary.pieces_at(self, typed: [Ascii], start: Size) -> List<Piece> {
+  var pieces = List<Piece>()
+  for last in start..min(start + max_syllable_size, typed.size) {
+    if typed[last] == '\'' { break }
+    end = last + 1
+    written = Text.of(typed[start..end])
+    letters = standard_form(written)
+    fit = @fit(letters, typed.get(end))
+    if fit is not :stray or last == start {
+      pieces.push(Piece { letters, fit, end, next: skip_apostrophes(typed, end) })
+    }
+  }
+
+  pieces
+}
+
+// An initial may stand for a syllable anywhere. Any more of one is taken as unfinished only where
+// the letters stop, or else "nihao" would match every phrase from nian'hao to niu'hao.
+fn Syllabary.fit(self, letters: Str, following: Ascii?) -> Fit {
+  is_whole = @is_whole.get(letters) else return :stray
+
+  // A dictionary may have "n" or "m" as a syllable, but they're nearly always typed as initials.
+  if not has_vowel(letters) { return :shortened }
+
+  may_be_longer = letters.size == 1 or following is none
+  if is_whole {
+    return if may_be_longer { :whole_or_longer } else { :whole }
+  }
+
+  if may_be_longer or following == '\'' { :shortened } else { :stray }
+}
+
+// An initial counts for each of its letters, so that "sh" is as good as s'h, for Shanghai.
+fn Piece.flaws(self) -> Int {
+  match @fit {
+    :whole | :whole_or_longer => 0
+    :shortened => if has_vowel(@letters) { 1 } else { @letters.size }
+    :stray => 3
+  }
+}
+
+fn has_vowel(letters: Str) -> Bool { letters.bytes.any(c => is_vowel(c)) }
+
+fn is_vowel(letter: u8) -> Bool { letter is 'a' | 'e' | 'i' | 'o' | 'u' | 'v' }
+
+pub fn skip_apostrophes(typed: [Ascii], start: Size) -> Size {
+  var at = start
+  while at < typed.size and typed[at] == '\'' { at += 1 }
+  at
+}
+
+// Returns where the syllables end in one likely split of the letters from `start` on. It takes long
+// syllables, but follows written pinyin in not leaving a vowel to begin the next one.
+pub fn Splits.likely_ends(self, start: Size) -> List<Size> {
+  var ends = List<Size>(), at = skip_apostrophes(@typed, start)
+  while at < @typed.size {
+    piece = @pieces[at].max_by(piece => (not @is_vowel_at(piece.end), piece.end))
+      else panic("a letter always starts a piece")
+
+    ends.push(piece.end)
+    at = piece.next
+  }
+
+  ends
+}
+
+fn Splits.is_vowel_at(self, at: Size) -> Bool { @typed.get(at) is some(c) and is_vowel(c) }
