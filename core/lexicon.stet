@@ -42,12 +42,16 @@ pub fn Branch.finished(self) -> [Phrase] {
 
 // Returns the branch whose next syllable is exactly this one.
 pub fn Branch.child(self, syllable: Str) -> Branch? {
+  from self
+
   prefix = concat([@prefix, syllable, " "])
   first_child(starting_with(@phrases, prefix), @prefix.size)
 }
 
 // Returns a branch for each next syllable that begins with these letters.
 pub fn Branch.children(self, letters: Str) -> List<Branch> {
+  from self
+
   var children = List<Branch>(), rest = starting_with(@phrases, concat([@prefix, letters]))
   while first_child(rest, @prefix.size) is some(child) {
     decreases rest.size

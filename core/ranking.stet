@@ -1,0 +1,116 @@
+// Finds the candidates for some letters, and puts them in order.
+
+import ./lexicon { Branch, Lexicon }
+import ./phrases { Phrase }
+import ./syllables { Piece, Splits, skip_apostrophes }
+
+pub data Candidate {
+  text: Text,
+  // The phrases that it's made of.
+  words: List<Phrase>,
+  // Where each of its syllables ends in what was typed.
+  ends: List<Size>,
+  // How much of what was typed it stands for, with any apostrophes after its last syllable.
+  covered: Size,
+}
+
+// Returns the candidates for the start of what was typed, best first.
+pub fn rank(splits: Splits, dictionary: Lexicon, learned: Lexicon) -> List<Candidate> {
+  readings = readings_at(splits, skip_apostrophes(splits.typed, 0), dictionary, learned)
+  var offers = List<Offer>()
+  for reading in readings {
+    for phrase in reading.branch.finished() { offers.push(Offer { reading, phrase }) }
+  }
+
+  offers.sort_by(offer => offer.order())
+
+  var candidates = List<Candidate>(), listed = Set<Text>()
+  for offer in offers {
+    if listed.add(offer.phrase.text) { candidates.push(offer.candidate()) }
+  }
+
+  candidates
+}
+
+// One way to read some of the letters, and the phrases that begin that way.
+data Reading {
+  branch: Branch,
+  is_learned: Bool,
+  next: Size,
+  ends: List<Size> = [],
+  // Whether a whole syllable was read as the start of a longer one.
+  is_guess: Bool = false,
+}
+
+data Offer { reading: read Reading, phrase: read Phrase }
+
+// What covers more letters comes first, then what isn't a guess, then what the user has chosen
+// most, and then what's most common.
+fn Offer.order(self) -> (Int, Bool, Bool, Int, Str) {
+  (
+    -@reading.next,
+    @reading.is_guess,
+    not @reading.is_learned,
+    -@phrase.weight,
+    @phrase.spelling[..],
+  )
+}
+
+fn Offer.candidate(self) -> Candidate {
+  Candidate { text: @phrase.text, words: [@phrase], ends: @reading.ends, covered: @reading.next }
+}
+
+// Returns each reading of the letters from `start` that spells a phrase.
+fn readings_at(
+  splits: Splits,
+  start: Size,
+  dictionary: Lexicon,
+  learned: Lexicon,
+) -> List<Reading> {
+  var pending: List<Reading> = [
+    Reading { branch: dictionary.root(), is_learned: false, next: start },
+    Reading { branch: learned.root(), is_learned: true, next: start },
+  ]
+
+  // Two splits can reach the same branch at the same letter. Following both could take
+  // exponential time.
+  var found = List<Reading>(), seen = Set<(List<u8>, Bool, Size, Bool)>()
+  while pending.pop() is some(reading) {
+    place = (copy reading.branch.prefix, reading.is_learned, reading.next, reading.is_guess)
+    if not seen.put(place) { continue }
+    if splits.pieces.get(reading.next) is some(pieces) {
+      for piece in pieces {
+        for branch in follow(reading.branch, piece) {
+          pending.push(reading.extended(piece, branch))
+        }
+      }
+    }
+
+    if not reading.branch.finished().is_empty() { found.push(reading) }
+  }
+
+  found
+}
+
+fn follow(branch: Branch, piece: Piece) -> List<Branch> {
+  from branch
+
+  match piece.fit {
+    :whole => if branch.child(piece.letters) is some(child) { [child] } else { [] }
+    :whole_or_longer | :shortened => branch.children(piece.letters)
+    :stray => []
+  }
+}
+
+fn Reading.extended(self, piece: Piece, branch: Branch) -> Reading {
+  from branch
+
+  is_longer = branch.prefix.size - @branch.prefix.size > piece.letters.size + 1
+  Reading {
+    branch,
+    is_learned: @is_learned,
+    next: piece.next,
+    ends: @ends + [piece.end],
+    is_guess: @is_guess or (piece.fit is :whole_or_longer and is_longer),
+  }
+}
