@@ -25,6 +25,14 @@ pub fn rank(splits: Splits, dictionary: Lexicon, learned: Lexicon) -> List<Candi
   offers.sort_by(offer => offer.order())
 
   var candidates = List<Candidate>(), listed = Set<Text>()
+
+  // A sentence is only the engine's opinion, so it gives way to a phrase that covers as much.
+  if best_sentence(splits, dictionary, learned) is some(sentence)
+      and readings.all(reading => reading.is_guess or reading.next < sentence.covered) {
+    listed.add(sentence.text)
+    candidates.push(sentence)
+  }
+
   for offer in offers {
     if listed.add(offer.phrase.text) { candidates.push(offer.candidate()) }
   }
@@ -113,4 +121,67 @@ fn Reading.extended(self, piece: Piece, branch: Branch) -> Reading {
     ends: @ends + [piece.end],
     is_guess: @is_guess or (piece.fit is :whole_or_longer and is_longer),
   }
+}
+
+// A sentence's words start within this many letters, and the rest of a longer line is offered once
+// that sentence is selected. Otherwise each repeat of a stuck key would search more than the last.
+const sentence_horizon = 64
+
+// How likely a guess is, beside the same phrase typed in full.
+const guess_likelihood = 0.02
+
+// Learned phrases are weighed as if this many other words had been chosen too, so that a new user's
+// first few choices don't take over every sentence.
+const unseen_choices = 500.0
+
+// The last word of the likeliest sentence that ends at some position.
+data Step { start: Size, word: Candidate, log_likelihood: F64 }
+
+// Returns the likeliest row of words among those that reach furthest, unless that's a single word.
+fn best_sentence(splits: Splits, dictionary: Lexicon, learned: Lexicon) -> Candidate? {
+  first = skip_apostrophes(splits.typed, 0)
+  var best = Map<Int, Step>()
+  for start in first..min(first + sentence_horizon, splits.typed.size) {
+    so_far = if start == first { 0.0 } else { best.get(start)?.log_likelihood else continue }
+    for reading in readings_at(splits, start, dictionary, learned) {
+      phrase = reading.branch.finished().max_by(phrase => phrase.weight)
+        else panic("a reading that was found spells a phrase")
+
+      offer = Offer { reading, phrase }
+      log_likelihood = so_far + offer.likelihood(dictionary, learned).ln()
+      if best.get(reading.next) is some(rival) and rival.log_likelihood >= log_likelihood {
+        continue
+      }
+
+      best[reading.next] = Step { start, word: offer.candidate(), log_likelihood }
+    }
+  }
+
+  var words = List<Candidate>(), at = try best.keys().max()
+  while best.swap_remove(at) is some(step) {
+    decreases best.size
+
+    at = step.start
+    words.insert(0, step.word)
+  }
+
+  if words.size < 2 { return none }
+  Candidate {
+    text: words.map(word => word.text).join(""),
+    words: words.flat_map(word => word.words),
+    ends: words.flat_map(word => word.ends),
+    covered: words[words.size - 1].covered,
+  }
+}
+
+// Adding 1 to both sides gives a chance to a phrase that has no weight.
+fn Offer.likelihood(self, dictionary: Lexicon, learned: Lexicon) -> F64 {
+  total = if @reading.is_learned {
+    learned.total_weight + unseen_choices
+  } else {
+    dictionary.total_weight
+  }
+
+  share = (F64(@phrase.weight) + 1.0) / (total + 1.0)
+  if @reading.is_guess { share * guess_likelihood } else { share }
 }

@@ -39,3 +39,78 @@ test "a candidate knows which letters it stands for" {
 test "a phrase that can be read in a trillion ways is found at once" {
   expect ranked("n".repeat(60), "", "嗯\t{"nn ".repeat(44)}")[0].covered == 60
 }
+
+fn best(typed: Str, learned: Str) -> Text { ranked(typed, learned)[0].text }
+
+test best {
+  "woaibeijingtiananmen", ""   => "我爱北京天安门"
+  "jintiantianqihenhao", ""    => "今天天气很好"
+  "woquxian", ""               => "我去先"
+  "woquxi'an", ""              => "我去西安"
+  "woquxian", "西安\txi an\t3" => "我去西安"
+  "wxhzg", ""                  => "我喜欢中国"
+  "niha", ""                   => "你好"
+  "woaivni", ""                => "我爱"
+}
+
+test "a sentence comes before its first words" {
+  expect first_four("nihaoma", "") == "你好吗 你好 你 尼"
+  sentence = ranked("ni'haoma'")[0]
+  expect sentence.words.map(word => word.text) == ["你好", "吗"]
+  expect sentence.ends == [2, 6, 8] and sentence.covered == 9
+}
+
+test "a very long line is offered a sentence at a time" {
+  expect best("wo".repeat(500), "") == "我".repeat(32)
+}
+
+// With these, most runs of letters can be split in several ways.
+type Syllable = a | an | na | nan | xi | xia | xian
+type Typed = whole(Syllable) | initial(Syllable) | apostrophe
+type Word = List<Syllable> where 1 <= it.size <= 3
+
+fn Typed.letters(self) -> Str {
+  match self {
+    :whole(syllable) => syllable.name
+    :initial(syllable) => syllable.name[..1]
+    :apostrophe => "'"
+  }
+}
+
+// A word's text is its own syllables, so that a test can see how a candidate read the letters.
+fn text_of(word: Word) -> Text { word.map(syllable => "{syllable.name}.").join("") }
+
+fn dictionary_of(words: [Word]) -> Text {
+  words.map(word => "{text_of(word)}\t{text_of(word).replace(".", " ")}\n").join("")
+}
+
+test "a candidate's syllables match the letters, and none spans an apostrophe" (
+  words: List<Word>,
+  keys: List<Typed>,
+) {
+  typed = keys.map(key => key.letters()).join("")
+  for candidate in ranked(typed, "", dictionary_of(words)) {
+    syllables = candidate.text.trim_suffix(".").split('.').list()
+    expect syllables.size == candidate.ends.size
+
+    var start = 0
+    for index, end in candidate.ends {
+      letters = typed[start..end].trim_chars("'")
+      expect not letters.is_empty() and syllables[index].starts_with(letters)
+      start = end
+    }
+
+    expect typed[start..candidate.covered].trim_chars("'").is_empty()
+  }
+}
+
+test "each phrase is offered when it's typed in full" (words: List<Word>, has_apostrophes: Bool) {
+  for word in words {
+    typed = word.map(syllable => syllable.name).join(if has_apostrophes { "'" } else { "" })
+    candidates = ranked(typed, "", dictionary_of(words))
+    expect candidates.count(candidate => candidate.text == text_of(word)) == 1
+    expect candidates.any(
+      candidate => candidate.text == text_of(word) and candidate.covered == typed.size
+    )
+  }
+}
