@@ -68,7 +68,7 @@ fn Syllabary.pieces_at(self, typed: [Ascii], start: Size) -> List<Piece> {
   for last in start..min(start + max_syllable_size, typed.size) {
     if typed[last] == '\'' { break }
     end = last + 1
-    written = Text.of(typed[start..end])
+    written = Text.of(copy typed[start..end])
     letters = standard_form(written)
     fit = @fit(letters, typed.get(end))
     if fit is not :stray or last == start {

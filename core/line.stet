@@ -1,0 +1,102 @@
+// The line that's being composed: the candidates selected so far, and then the open letters.
+
+import ./phrases { Phrase }
+import ./ranking { Candidate }
+
+// A candidate that was chosen for the start of the open letters.
+pub data Selection {
+  text: Text,
+  words: List<Phrase>,
+  // What it replaced. The phrase's own spelling would lose abbreviations and apostrophes.
+  letters: List<Ascii>,
+  // How many letters it left open.
+  left_open: Size,
+}
+
+// The cursor is a position in the open letters.
+pub type Line {
+  pub readonly selections: List<Selection> = [],
+  pub readonly open: List<Ascii> = [],
+  pub readonly cursor: Size = 0,
+} where cursor <= open.size
+
+pub type Edit = insert(Ascii) | backspace | delete | left | right | home | end
+
+pub fn Line.new() -> Line { Line {} }
+
+pub fn Line.is_empty(self) -> Bool { @selections.is_empty() and @open.is_empty() }
+
+// Everything that was typed and not erased, whether or not it has been selected.
+pub spec fn Line.typed(self) -> [Ascii] {
+  @selections.flat_map(selection => selection.letters) + @open
+}
+
+pub fn Line.selected_text(self) -> Text { @selections.map(selection => selection.text).join("") }
+
+// Returns what committing the line as it stands would send to the application.
+pub fn Line.text(self) -> Text { @selected_text() + Text.of(@open) }
+
+pub fn Line.apply(edit self, change: Edit) {
+  match change {
+    :insert(letter) => {
+      @open.insert(@cursor, letter)
+      @cursor += 1
+    }
+    :backspace => if @backspace_undoes() {
+      @undo()
+    } else if @cursor > 0 {
+      @cursor -= 1
+      _ = @open.remove(@cursor)
+    }
+    :delete => if @cursor < @open.size { _ = @open.remove(@cursor) }
+    :left => if @cursor > 0 { @cursor -= 1 }
+    :right => if @cursor < @open.size { @cursor += 1 }
+    :home => @cursor = 0
+    :end => @cursor = @open.size
+  }
+}
+
+pub fn Line.select(edit self, candidate: Candidate) {
+  require candidate.covered <= @open.size
+
+  // **Undo.** Selecting loses no letter.
+  claim @typed() == (old self).typed()
+
+  letters = copy @open[..candidate.covered]
+  rest = copy @open[candidate.covered..]
+  @selections.push(Selection {
+    text: candidate.text,
+    words: candidate.words,
+    letters,
+    left_open: rest.size,
+  })
+
+  (@cursor, @open) = (rest.size, rest)
+}
+
+// Backspace takes back the latest step, so it erases the letters that were added after a selection
+// before it undoes that. It also undoes one that's right behind the cursor.
+fn Line.backspace_undoes(self) -> Bool {
+  latest = @selections.last() else return false
+  @cursor == 0 or (@cursor == @open.size and @open.size <= latest.left_open)
+}
+
+fn Line.undo(edit self) {
+  // **Undo.** Whatever was edited since the selection, its letters come back as they were typed.
+  claim @typed() == (old self).typed()
+
+  latest = @selections.pop() else return
+  @open = latest.letters + @open
+  @cursor = @open.size
+}
+
+// **Undo.** Backspace after any selection restores the letters and the earlier selections.
+pub fn backspace_undoes_a_selection(before: Line, candidate: Candidate) -> Bool {
+  require candidate.covered <= before.open.size
+  claim result
+
+  var line = before
+  line.select(candidate)
+  line.apply(:backspace)
+  line.open == before.open and line.selections == before.selections
+}
