@@ -1,0 +1,39 @@
+// All that the engine knows of the language: the caller's dictionary, and the user's preferences.
+
+import ./lexicon { Lexicon }
+import ./line { Selection }
+import ./phrases { BadLine }
+import ./syllables { Syllabary }
+
+pub type Vocabulary {
+  pub readonly syllabary: Syllabary,
+  pub readonly dictionary: Lexicon,
+  pub readonly learned: Lexicon,
+}
+
+// Anything longer is a sentence, which is unlikely to be typed again and shouldn't be saved whole.
+const max_coined_syllables = 8
+
+pub fn Vocabulary.new(dictionary_file: [u8]) -> Vocabulary fails BadLine {
+  all = phrases.parse(dictionary_file)
+  syllabary = Syllabary.new(all)
+  Vocabulary { syllabary, dictionary: Lexicon.new(all), learned: Lexicon.new([]) }
+}
+
+// Learns from a committed line. One that took several selections, as a name does, also becomes a
+// phrase of its own.
+pub fn Vocabulary.learn(edit self, selections: [Selection]) {
+  words = selections.flat_map(selection => selection.words)
+  for word in words { @learned.count_use(word.text, word.spelling) }
+
+  spelling = words.map(word => word.spelling).join("")
+  if selections.size > 1 and spelling.words().count() <= max_coined_syllables {
+    @learned.count_use(words.map(word => word.text).join(""), spelling)
+  }
+}
+
+pub fn Vocabulary.save_learned(self) -> Text { phrases.format(@learned.phrases) }
+
+pub fn Vocabulary.load_learned(edit self, file: [u8]) fails BadLine {
+  @learned = Lexicon.new(phrases.parse(file))
+}

@@ -1,0 +1,37 @@
+fn selection(words: Str) -> Selection {
+  Selection { text: "", words: phrases.parse(words), letters: [], left_open: 0 }
+}
+
+fn learned_from(selections: [Selection]) -> Text {
+  var vocabulary = Vocabulary.new("")
+  vocabulary.learn(selections)
+  vocabulary.save_learned().lines()[1..].join(", ").replace("\t", " ")
+}
+
+test "a sentence teaches its words, and several selections teach a new phrase too" {
+  expect learned_from([]) == ""
+  expect learned_from([selection("你\tni\n好\thao")]) == "好 hao 1, 你 ni 1"
+  expect learned_from([selection("倪\tni"), selection("浩\thao")])
+    == "浩 hao 1, 倪 ni 1, 倪浩 ni hao 1"
+}
+
+test "a line of more than eight syllables isn't kept whole" {
+  expect learned_from(List.filled(8, selection("啊\ta")))
+    == "啊 a 8, 啊啊啊啊啊啊啊啊 a a a a a a a a 1"
+  expect learned_from(List.filled(9, selection("啊\ta"))) == "啊 a 9"
+}
+
+test "loading replaces what was learned, unless the file is bad" {
+  var vocabulary = Vocabulary.new("")
+  vocabulary.learn([selection("倪\tni")])
+  saved = vocabulary.save_learned()
+
+  expect vocabulary.load_learned("浩\thao\n浩") fails BadLine { number: 2, .. }
+  expect vocabulary.save_learned() == saved
+
+  vocabulary.load_learned("")
+  expect vocabulary.learned.phrases.is_empty()
+
+  vocabulary.load_learned(saved)
+  expect vocabulary.save_learned() == saved
+}
