@@ -1,0 +1,118 @@
+// A line with its candidates: what the user can do to them, and how they look.
+
+import ./line { Edit, Line }
+import ./menu { Menu, Move, PageSize }
+import ./ranking
+import ./syllables { Splits }
+import ./vocabulary { Vocabulary }
+
+// The menu is only ranked when the line changes. Showing and choosing both read it as it stands, so
+// nothing can reorder it between the two.
+pub type Composition { pub readonly line: Line, splits: Splits, menu: Menu }
+
+pub type Command =
+  | change(Edit)
+  | move(Move)
+  // Selects the candidate with this number, if there is one.
+  | choose(Int)
+  // Selects the highlighted candidate, or finishes the line if there are none.
+  | accept
+  // Selects the highlighted candidate, and finishes the line even if letters are left.
+  | accept_and_finish
+  | finish
+  | cancel
+
+// What the daemon draws.
+pub data View {
+  // What's been selected, and then the open letters, with a space between syllables that have no
+  // apostrophe between them.
+  line: Text,
+  // How many bytes at the start of the line have been selected.
+  selected_size: Size,
+  // The cursor's position in the line, in bytes.
+  cursor: Size,
+  // This page's candidates. The first is number 1.
+  candidates: List<Text>,
+  // The number that Space would choose, or 0 if there are no candidates.
+  highlighted: Int,
+  has_previous_page: Bool,
+  has_next_page: Bool,
+}
+
+pub fn Composition.new(
+  take line: Line,
+  vocabulary: Vocabulary,
+  page_size: PageSize,
+) -> Composition {
+  splits = vocabulary.syllabary.split(line.open)
+  candidates = ranking.rank(splits, vocabulary.dictionary, vocabulary.learned)
+  Composition { line, splits, menu: Menu.new(candidates, page_size) }
+}
+
+// If the command finishes the line, this returns it and starts an empty one.
+pub fn Composition.run(edit self, command: Command, vocabulary: Vocabulary) -> Line? {
+  var line = copy @line
+  highlighted = @menu.numbered(@menu.highlighted_number())
+  is_finished = match command {
+    :move(direction) => {
+      @menu.move(direction)
+      return none
+    }
+    :change(change) => {
+      line.apply(change)
+      false
+    }
+    :choose(number) => {
+      line.select(try @menu.numbered(number))
+      line.open.is_empty()
+    }
+    :accept | :accept_and_finish => {
+      if highlighted is some(candidate) { line.select(candidate) }
+      line.open.is_empty() or highlighted is none or command is :accept_and_finish
+    }
+    :finish => true
+    :cancel => {
+      line = Line.new()
+      false
+    }
+  }
+
+  finished: Line? = if is_finished { replace(edit line, Line.new()) } else { none }
+  if line.open == @line.open {
+    @line = line  // Moving the cursor keeps the page and the highlight.
+  } else {
+    self = Composition.new(line, vocabulary, @menu.page_size)
+  }
+
+  finished
+}
+
+// Returns none if there's nothing to show.
+pub fn Composition.view(self) -> View? {
+  if @line.is_empty() { return none }
+
+  selected = @line.selected_text()
+  ends = Set.of(@syllable_ends())
+  var line = copy selected, cursor = selected.size
+  for at, letter in @line.open {
+    if ends.has(at) and letter != '\'' { line.push(' ') }
+    line.push(letter)
+    if at < @line.cursor { cursor = line.size }
+  }
+
+  View {
+    line,
+    selected_size: selected.size,
+    cursor,
+    candidates: @menu.page().map(candidate => candidate.text),
+    highlighted: @menu.highlighted_number(),
+    has_previous_page: @menu.has_previous_page(),
+    has_next_page: @menu.has_next_page(),
+  }
+}
+
+// The letters are split as the highlighted candidate reads them.
+fn Composition.syllable_ends(self) -> List<Size> {
+  candidate = @menu.numbered(@menu.highlighted_number()) else return @splits.likely_ends(0)
+  candidate.ends + @splits.likely_ends(candidate.covered)
+}
