@@ -1,9 +1,75 @@
-// Turns keystrokes into a line of pinyin, ranked Chinese candidates and committed text.
+// Turns keystrokes into a line of pinyin, ranked Chinese candidates and committed text. The daemon
+// keeps the keyboard and the windows: it reports each event, and follows the instructions it gets.
 
 pub module
 
+import ./core/composition { Command, Composition }
+import ./core/keys { HiddenKeys }
+import ./core/line { Line }
+import ./core/menu { PageSize }
 import ./core/phrases
-
-pub type Fault = phrases.Fault
+import ./core/vocabulary { Vocabulary }
 
 pub type BadLine = phrases.BadLine
+pub type Fault = phrases.Fault
+pub type Key = keys.Key
+pub type KeyEvent = keys.KeyEvent
+pub type Stroke = keys.Stroke
+pub type View = composition.View
+
+// What the daemon has to do, in this order.
+pub data Instructions {
+  // Text to insert in the application, unless it's empty.
+  commit: Text,
+  // What the window now shows, or none to hide it.
+  show: View?,
+  // Whether to send the key on to the application. If not, the engine has consumed it.
+  pass_through: Bool,
+}
+
+pub type BadSetup = page_size | dictionary(BadLine)
+
+pub type Engine { vocabulary: Vocabulary, composition: Composition, hidden_keys: HiddenKeys }
+
+// Makes an engine from the contents of a dictionary file, which it doesn't need afterward. A page
+// shows from 1 to 9 candidates.
+export fn Engine.new(dictionary: [u8], page_size: Int) -> Engine fails BadSetup {
+  size = PageSize.of(page_size) else fail :page_size
+  known = Vocabulary.new(dictionary) catch bad_line { fail :dictionary(bad_line) }
+  empty = Composition.new(Line.new(), known, size)
+  Engine { vocabulary: known, composition: empty, hidden_keys: HiddenKeys.new() }
+}
+
+// Call this once for each press, repeat and release of a key.
+export fn Engine.key(edit self, event: KeyEvent) -> Instructions {
+  is_release = event.stroke is :release
+  command = if is_release {
+    none
+  } else {
+    keys.command_for(event, not @composition.line.is_empty())
+  }
+
+  pass_through = if is_release {
+    not @hidden_keys.has(event.code)
+  } else {
+    keys.passes_through(command)
+  }
+
+  @hidden_keys.record(event, pass_through)
+
+  commit = if command is some(given) { @run(given) } else { "" }
+  Instructions { commit, show: @composition.view(), pass_through }
+}
+
+// Call this when the user clicks the candidate at a number. It does what that digit key does, and
+// ignores a number that isn't on the page.
+export fn Engine.click(edit self, number: Int) -> Instructions {
+  commit = @run(:choose(number))
+  Instructions { commit, show: @composition.view(), pass_through: false }
+}
+
+// Returns the text to commit.
+fn Engine.run(edit self, command: Command) -> Text {
+  finished = @composition.run(command, @vocabulary) else return ""
+  finished.text()
+}

@@ -1,0 +1,130 @@
+import ./core/samples { sample_dictionary }
+
+// A daemon and an application, which do as the engine says.
+type Desktop { engine: Engine, document: Text = "", window: View? = none }
+
+fn Desktop.new() -> Desktop { Desktop { engine: Engine.new(sample_dictionary, 5) } }
+
+fn Desktop.follow(edit self, instructions: Instructions) {
+  @document.add(instructions.commit)
+  @window = instructions.show
+}
+
+// Returns whether the key was passed through.
+fn Desktop.send(
+  edit self,
+  key: Key,
+  stroke: Stroke = :press,
+  is_shortcut: Bool = false,
+  code: u32 = 0,
+) -> ignorable Bool {
+  instructions = @engine.key(KeyEvent { code, key, stroke, is_shortcut })
+  @follow(instructions)
+  if instructions.pass_through
+      and not is_shortcut
+      and stroke is not :release
+      and key is :character(point)
+      and Char.of(point) is some(c) {
+    @document.push_char(c)
+  }
+
+  instructions.pass_through
+}
+
+fn Desktop.write(edit self, typed: Str) {
+  for c in typed.chars {
+    for stroke in [Stroke.press, :release] { @send(:character(u32(Int(c))), stroke) }
+  }
+}
+
+fn written(typed: Str) -> Text {
+  var desktop = Desktop.new()
+  desktop.write(typed)
+  desktop.document
+}
+
+test written {
+  "nihao"           => ""
+  "nihao "          => "你好"
+  "nihao  1"        => "你好 1"
+  "nihao,shijie!"   => "你好,世界!"
+  "nihao，"         => "你好，"
+  "woaiC"           => "我爱C"
+  "xi'an1"          => "西安"
+  "nihao32"         => "尼号"
+  "nihao09 "        => "你好"
+  "shi==-1"         => "使"
+  "1 + 2 = 3 - 'A'" => "1 + 2 = 3 - 'A'"
+}
+
+test "editing keys are the application's, except while there's a line" {
+  key = each(
+    Key.enter, :escape, :backspace, :delete, :left, :right, :home, :end, :up, :down, :page_up,
+    :page_down,
+  )
+  var desktop = Desktop.new()
+  expect desktop.send(key)
+  desktop.write("ni")
+  expect not desktop.send(key)
+  expect desktop.document == if key is :enter { "ni" } else { "" }
+  expect (desktop.window is none) == (key is :enter | :escape)
+}
+
+fn after_keys(pressed: [Key]) -> Text {
+  var desktop = Desktop.new()
+  desktop.write("shi")
+  for key in pressed { desktop.send(key) }
+  view = desktop.window else return "hidden"
+  "{view.line} {view.cursor} {view.candidates[view.highlighted - 1]}"
+}
+
+test after_keys {
+  [:left, :delete]                   => "sh 2 是"
+  [:backspace]                       => "sh 2 是"
+  [:home, :right]                    => "shi 1 是"
+  [:home, :end]                      => "shi 3 是"
+  [:down, :down, :up]                => "shi 3 时"
+  [:page_down, :page_down, :page_up] => "shi 3 使"
+}
+
+test "shortcuts and unknown keys pass through, and leave the line alone" {
+  var desktop = Desktop.new()
+  desktop.write("ni")
+  before = desktop.window
+  expect desktop.send(:character('s'), is_shortcut: true)
+  expect desktop.send(:other) and desktop.send(:character('\t'))
+  expect desktop.window == before
+}
+
+test "a release goes where its press went, whatever has happened since" {
+  var desktop = Desktop.new()
+  expect desktop.send(:character(' '), code: 1)
+  expect not desktop.send(:character('n'), code: 2)
+  expect desktop.send(:character(' '), :release, code: 1)
+  expect not desktop.send(:escape, code: 3)
+  expect not desktop.send(:character('N'), :release, code: 2)
+  expect desktop.send(:character('x'), :release, code: 4)
+}
+
+test "a key that changes sides as it repeats isn't left stuck down" {
+  var desktop = Desktop.new()
+  expect desktop.send(:character('n'), is_shortcut: true)
+  expect not desktop.send(:character('n'), :repeat)
+  expect desktop.send(:character('n'), :release)
+
+  expect not desktop.send(:backspace)
+  expect desktop.send(:backspace, :repeat)
+  expect desktop.send(:backspace, :release)
+}
+
+test "a click chooses as a digit does" {
+  var desktop = Desktop.new()
+  desktop.write("fangan")
+  for number in [Int.min_value(), 0, 6, 2, 1] { desktop.follow(desktop.engine.click(number)) }
+  expect desktop.document == "反感" and desktop.window is none
+}
+
+test "a bad page size or dictionary is refused" {
+  expect Engine.new(sample_dictionary, each(-1, 0, 10)) fails :page_size
+  expect Engine.new("你\tni\n好", 5) fails :dictionary(BadLine { number: 2, .. })
+}
