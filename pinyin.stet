@@ -29,19 +29,43 @@ pub data Instructions {
 
 pub type BadSetup = page_size | dictionary(BadLine)
 
-pub type Engine { vocabulary: Vocabulary, composition: Composition, hidden_keys: HiddenKeys }
+// What has the keyboard's focus. Outside a text field, every key passes through.
+pub type Field = no_field | text | password
+
+pub type Engine {
+  vocabulary: Vocabulary,
+  composition: Composition,
+  hidden_keys: HiddenKeys,
+  field: Field,
+}
 
 // Makes an engine from the contents of a dictionary file, which it doesn't need afterward. A page
-// shows from 1 to 9 candidates.
+// shows from 1 to 9 candidates. It composes nothing until it's told that a text field has the
+// focus.
 export fn Engine.new(dictionary: [u8], page_size: Int) -> Engine fails BadSetup {
   size = PageSize.of(page_size) else fail :page_size
   known = Vocabulary.new(dictionary) catch bad_line { fail :dictionary(bad_line) }
   empty = Composition.new(Line.new(), known, size)
-  Engine { vocabulary: known, composition: empty, hidden_keys: HiddenKeys.new() }
+  Engine { vocabulary: known, composition: empty, hidden_keys: HiddenKeys.new(), field: :no_field }
+}
+
+// Call this whenever the focus moves or the field changes its kind. An unfinished line is dropped,
+// since committing it could put it in the wrong field.
+export fn Engine.focus(edit self, field: Field) -> Instructions {
+  @field = field
+
+  // The new window may have been told which keys are down, so it has to see them come up.
+  @hidden_keys = HiddenKeys.new()
+  commit = @run(:cancel)
+  Instructions { commit, show: @composition.view(), pass_through: false }
 }
 
 // Call this once for each press, repeat and release of a key.
 export fn Engine.key(edit self, event: KeyEvent) -> Instructions {
+  if @field is not :text {
+    return Instructions { commit: "", show: none, pass_through: true }
+  }
+
   is_release = event.stroke is :release
   command = if is_release {
     none
@@ -68,8 +92,18 @@ export fn Engine.click(edit self, number: Int) -> Instructions {
   Instructions { commit, show: @composition.view(), pass_through: false }
 }
 
-// Returns the text to commit.
+// Returns what the engine has learned, as the contents of a file for the daemon to keep.
+export fn Engine.save_learned(self) -> Text { @vocabulary.save_learned() }
+
+// Replaces what the engine has learned, so an empty file makes it forget. A bad one changes
+// nothing.
+export fn Engine.load_learned(edit self, file: [u8]) fails BadLine {
+  @vocabulary.load_learned(file)
+}
+
+// Returns the text to commit. Only that teaches anything, and not what was undone or canceled.
 fn Engine.run(edit self, command: Command) -> Text {
   finished = @composition.run(command, @vocabulary) else return ""
+  @vocabulary.learn(finished.selections)
   finished.text()
 }

@@ -3,7 +3,13 @@ import ./core/samples { sample_dictionary }
 // A daemon and an application, which do as the engine says.
 type Desktop { engine: Engine, document: Text = "", window: View? = none }
 
-fn Desktop.new() -> Desktop { Desktop { engine: Engine.new(sample_dictionary, 5) } }
+fn Desktop.new() -> Desktop {
+  var desktop = Desktop { engine: Engine.new(sample_dictionary, 5) }
+  desktop.focus(:text)
+  desktop
+}
+
+fn Desktop.focus(edit self, field: Field) { @follow(@engine.focus(field)) }
 
 fn Desktop.follow(edit self, instructions: Instructions) {
   @document.add(instructions.commit)
@@ -127,4 +133,58 @@ test "a click chooses as a digit does" {
 test "a bad page size or dictionary is refused" {
   expect Engine.new(sample_dictionary, each(-1, 0, 10)) fails :page_size
   expect Engine.new("你\tni\n好", 5) fails :dictionary(BadLine { number: 2, .. })
+}
+
+test "what's chosen most comes first" {
+  expect written("shi3shi ") == "事事"
+  expect written("shi3shi shi2shi ") == "事事是事"
+}
+
+test "a name that was put together once is offered whole, even by its initials after a restart" {
+  var desktop = Desktop.new()
+  desktop.write("nihao=33nihao ")
+  expect desktop.document == "倪豪倪豪"
+
+  var restarted = Desktop.new()
+  restarted.engine.load_learned(desktop.engine.save_learned())
+  restarted.write("nh ")
+  expect restarted.document == "倪豪"
+}
+
+test "a selection that's undone or canceled teaches nothing" {
+  var desktop = Desktop.new()
+  before = desktop.engine.save_learned()
+  desktop.write("nihao3")
+  desktop.send(each(Key.backspace, :escape))
+  desktop.send(:enter)
+  expect desktop.engine.save_learned() == before
+}
+
+test "a password field gets its keys as typed, and teaches nothing" {
+  var desktop = Desktop.new()
+  before = desktop.engine.save_learned()
+  desktop.write("nihao3")
+  desktop.focus(:password)
+  expect desktop.window is none
+
+  desktop.follow(desktop.engine.click(1))
+  desktop.write("shi3 ni")
+  expect desktop.document == "shi3 ni" and desktop.window is none
+
+  desktop.focus(:text)
+  expect desktop.window is none and desktop.engine.save_learned() == before
+}
+
+test "a new engine doesn't assume that it's in a text field" {
+  var desktop = Desktop { engine: Engine.new(sample_dictionary, 5) }
+  desktop.write("ni ")
+  expect desktop.document == "ni "
+}
+
+test "loading preferences doesn't reorder a page that's on the screen" {
+  var desktop = Desktop.new()
+  desktop.write("shi")
+  desktop.engine.load_learned("诗\tshi\t9")
+  desktop.write("1shi1")
+  expect desktop.document == "是诗"
 }
