@@ -9,6 +9,7 @@ test parse_spelling {
   "lü  se"  => some("lv se ")
   "ce lue"  => some("ce lve ")
   "nüe"     => some("nve ")
+  "nue"     => some("nve ")
   "zhuang"  => some("zhuang ")
   "beijing" => none
   "ni3"     => none
