@@ -1,0 +1,27 @@
+#!/bin/sh
+set -eu
+# Builds the library for C, and tests it through the C callers. It runs in the package's folder.
+
+stet build --lib c pinyin.stet -o dist/c
+
+compile() {
+  cc -O2 -Wall -Wextra -Werror -iquote dist/c "hosts/c/$1.c" dist/c/libpinyin.a -pthread -o "dist/$1"
+}
+
+work=$(mktemp -d)
+trap 'rm -r "$work"' EXIT
+
+# The second run starts from what the first one learned.
+compile demo
+{
+  dist/demo data/sample.dict "$work/learned" "xi'an2" :backspace :left :down 1 , fangan2
+  dist/demo data/sample.dict "$work/learned" fangan :password ni2 :text n :page_down :enter
+  cat "$work/learned"
+} > "$work/session"
+diff -u hosts/c/session.txt "$work/session"
+
+printf '你\tni\n好\thao3\n' > "$work/bad.dict"
+status=0
+dist/demo "$work/bad.dict" "$work/learned" 2> "$work/error" || status=$?
+test "$status" = 1
+grep -q 'bad.dict:2: expected syllables' "$work/error"
