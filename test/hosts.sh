@@ -25,3 +25,6 @@ status=0
 dist/demo "$work/bad.dict" "$work/learned" 2> "$work/error" || status=$?
 test "$status" = 1
 grep -q 'bad.dict:2: expected syllables' "$work/error"
+
+compile load
+dist/load
