@@ -44,6 +44,20 @@ pub data Piece {
 
 // The best splits of what was typed, as the pieces that start at each position, shortest first.
 pub type Splits { pub readonly typed: List<Ascii>, pub readonly pieces: List<List<Piece>> }
+  claim @pieces.size == @typed.size
+  // Any letters can be split, however badly they're spelled.
+  claim every start, options in @pieces { options.is_empty() == (@typed[start] == '\'') }
+  // **Apostrophe.** No split has a syllable that reaches across one.
+  claim every start, options in @pieces {
+    every piece in options { is_unbroken(@typed, start, piece) }
+  }
+
+// The piece covers only letters, and only apostrophes are skipped after it.
+spec fn is_unbroken(typed: [Ascii], start: Int, piece: Piece) -> Bool {
+  0 <= start < piece.end <= piece.next <= typed.size
+    and (every at in start..piece.end { typed[at] != '\'' })
+    and (every at in piece.end..piece.next { typed[at] == '\'' })
+}
 
 pub fn Syllabary.split(self, typed: [Ascii]) -> Splits {
   var pieces = List.filled(typed.size, List<Piece>())
@@ -64,6 +78,9 @@ pub fn Syllabary.split(self, typed: [Ascii]) -> Splits {
 }
 
 fn Syllabary.pieces_at(self, typed: [Ascii], start: Size) -> List<Piece> {
+  claim every piece in result { is_unbroken(typed, start, piece) }
+  claim if start < typed.size and typed[start] != '\'' { not result.is_empty() }
+
   var pieces = List<Piece>()
   for last in start..min(start + max_syllable_size, typed.size) {
     if typed[last] == '\'' { break }
