@@ -27,6 +27,8 @@ pub data Instructions {
   pass_through: Bool,
 }
 
+const just_hide = Instructions { commit: "", show: none, pass_through: false }
+
 pub type BadSetup = page_size | dictionary(BadLine)
 
 // What has the keyboard's focus. Outside a text field, every key passes through.
@@ -38,6 +40,11 @@ pub type Engine {
   hidden_keys: HiddenKeys,
   field: Field,
 }
+  // **Passwords.** Only `focus` leaves a password field, and no event there teaches anything.
+  claim every pub method except [focus] { @field == old @field }
+  claim every pub method except [load_learned] {
+    if old @field is :password { identical(@vocabulary, old @vocabulary) }
+  }
 
 // Makes an engine from the contents of a dictionary file, which it doesn't need afterward. A page
 // shows from 1 to 9 candidates. It composes nothing until it's told that a text field has the
@@ -52,19 +59,29 @@ export fn Engine.new(dictionary: [u8], page_size: Int) -> Engine fails BadSetup 
 // Call this whenever the focus moves or the field changes its kind. An unfinished line is dropped,
 // since committing it could put it in the wrong field.
 export fn Engine.focus(edit self, field: Field) -> Instructions {
+  claim @field == field and identical(@vocabulary, old @vocabulary)
+  claim result == just_hide and @view() is none
+  claim every code: u32 { not @hidden_keys.has(code) }
+
   @field = field
+  _ = @composition.run(:cancel, @vocabulary)
 
   // The new window may have been told which keys are down, so it has to see them come up.
   @hidden_keys = HiddenKeys.new()
-  commit = @run(:cancel)
-  Instructions { commit, show: @composition.view(), pass_through: false }
+  just_hide
 }
 
 // Call this once for each press, repeat and release of a key.
 export fn Engine.key(edit self, event: KeyEvent) -> Instructions {
-  if @field is not :text {
-    return Instructions { commit: "", show: none, pass_through: true }
+  // **Passwords.** The key leaves no trace at all.
+  claim if @field is not :text {
+    identical(self, old self)
+      and result.pass_through
+      and result.commit == ""
+      and result.show is none
   }
+
+  if @field is not :text { return Instructions { ..just_hide, pass_through: true } }
 
   is_release = event.stroke is :release
   command = if is_release {
@@ -82,14 +99,17 @@ export fn Engine.key(edit self, event: KeyEvent) -> Instructions {
   @hidden_keys.record(event, pass_through)
 
   commit = if command is some(given) { @run(given) } else { "" }
-  Instructions { commit, show: @composition.view(), pass_through }
+  Instructions { commit, show: @view(), pass_through }
 }
 
 // Call this when the user clicks the candidate at a number. It does what that digit key does, and
 // ignores a number that isn't on the page.
 export fn Engine.click(edit self, number: Int) -> Instructions {
+  claim if @field is not :text { identical(self, old self) and result == just_hide }
+
+  if @field is not :text { return just_hide }
   commit = @run(:choose(number))
-  Instructions { commit, show: @composition.view(), pass_through: false }
+  Instructions { commit, show: @view(), pass_through: false }
 }
 
 // Returns what the engine has learned, as the contents of a file for the daemon to keep.
@@ -100,6 +120,8 @@ export fn Engine.save_learned(self) -> Text { @vocabulary.save_learned() }
 export fn Engine.load_learned(edit self, file: [u8]) fails BadLine {
   @vocabulary.load_learned(file)
 }
+
+fn Engine.view(self) -> View? { @composition.view() }
 
 // Returns the text to commit. Only that teaches anything, and not what was undone or canceled.
 fn Engine.run(edit self, command: Command) -> Text {
