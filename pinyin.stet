@@ -81,6 +81,14 @@ export fn Engine.key(edit self, event: KeyEvent) -> Instructions {
       and result.show is none
   }
 
+  // **What I see.** A digit takes the candidate at its number, and Space takes the highlighted one.
+  spec is_typing = (old @field) is :text and event.stroke is not :release and not event.is_shortcut
+  claim if @field is :text { result.show == @view() }
+  claim if is_typing and event.key is :character(c) and (old self).view() is some(shown) {
+    (if c is '1'..='9' { has_taken(result, shown, c - '0') })
+      and (if c == ' ' { has_taken(result, shown, shown.highlighted) })
+  }
+
   if @field is not :text { return Instructions { ..just_hide, pass_through: true } }
 
   is_release = event.stroke is :release
@@ -107,6 +115,10 @@ export fn Engine.key(edit self, event: KeyEvent) -> Instructions {
 export fn Engine.click(edit self, number: Int) -> Instructions {
   claim if @field is not :text { identical(self, old self) and result == just_hide }
 
+  // **What I see.**
+  claim if @field is :text { result.show == @view() }
+  claim if @field is :text and (old self).view() is some(shown) { has_taken(result, shown, number) }
+
   if @field is not :text { return just_hide }
   commit = @run(:choose(number))
   Instructions { commit, show: @view(), pass_through: false }
@@ -118,7 +130,21 @@ export fn Engine.save_learned(self) -> Text { @vocabulary.save_learned() }
 // Replaces what the engine has learned, so an empty file makes it forget. A bad one changes
 // nothing.
 export fn Engine.load_learned(edit self, file: [u8]) fails BadLine {
+  // **What I see.** The page that's on the screen keeps its order.
+  claim @view() == (old self).view()
+
   @vocabulary.load_learned(file)
+}
+
+// If `shown` had a candidate at this number, it now follows what was selected there, either in the
+// committed text or on the line.
+spec fn has_taken(answer: Instructions, shown: View, number: Int) -> Bool {
+  chosen = shown.candidates.get(number - 1) else return true
+  expected = shown.selected() + chosen.bytes
+  match answer.show {
+    some(view) => answer.commit == "" and view.selected() == expected
+    none => answer.commit.bytes == expected
+  }
 }
 
 fn Engine.view(self) -> View? { @composition.view() }

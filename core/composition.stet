@@ -39,6 +39,8 @@ pub data View {
   has_next_page: Bool,
 }
 
+pub spec fn View.selected(self) -> [u8] { @line.bytes.first_items(@selected_size) }
+
 pub fn Composition.new(
   take line: Line,
   vocabulary: Vocabulary,
@@ -51,6 +53,15 @@ pub fn Composition.new(
 
 // If the command finishes the line, this returns it and starts an empty one.
 pub fn Composition.run(edit self, command: Command, vocabulary: Vocabulary) -> Line? {
+  claim if result is not none { @line.is_empty() }
+  claim if (old self).chosen_by(command) is some(text) {
+    match result {
+      some(done) =>
+        done.open.is_empty() and done.selected_bytes() == (old @line).selected_bytes() + text
+      none => @line.selected_bytes() == (old @line).selected_bytes() + text and not @line.is_empty()
+    }
+  }
+
   var line = copy @line
   highlighted = @menu.numbered(@menu.highlighted_number())
   is_finished = match command {
@@ -87,8 +98,26 @@ pub fn Composition.run(edit self, command: Command, vocabulary: Vocabulary) -> L
   finished
 }
 
+spec fn Composition.chosen_by(self, command: Command) -> [u8]? {
+  number = match command {
+    :choose(given) => given
+    :accept => @menu.highlighted_number()
+    else => return none
+  }
+
+  if 1 <= number <= @menu.page().size { @menu.page()[number - 1].text.bytes } else { none }
+}
+
 // Returns none if there's nothing to show.
 pub fn Composition.view(self) -> View? {
+  claim (result is none) == @line.is_empty()
+  claim if result is some(view) { view.selected() == @line.selected_bytes() }
+  claim if result is some(view) {
+    view.highlighted == @menu.highlighted_number()
+      and view.candidates.size == @menu.page().size
+      and every index, text in view.candidates { text == @menu.page()[index].text }
+  }
+
   if @line.is_empty() { return none }
 
   selected = @line.selected_text()

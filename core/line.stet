@@ -31,10 +31,24 @@ pub spec fn Line.typed(self) -> [Ascii] {
   @selections.flat_map(selection => selection.letters) + @open
 }
 
-pub fn Line.selected_text(self) -> Text { @selections.map(selection => selection.text).join("") }
+pub spec fn Line.selected_bytes(self) -> [u8] {
+  @selections.flat_map(selection => selection.text.bytes)
+}
+
+pub fn Line.selected_text(self) -> Text {
+  claim result.bytes == @selected_bytes()
+
+  var text = ""
+  for selection in @selections { text.add(selection.text) }
+  text
+}
 
 // Returns what committing the line as it stands would send to the application.
-pub fn Line.text(self) -> Text { @selected_text() + Text.of(@open) }
+pub fn Line.text(self) -> Text {
+  claim if @open.is_empty() { result.bytes == @selected_bytes() }
+
+  @selected_text() + Text.of(@open)
+}
 
 pub fn Line.apply(edit self, change: Edit) {
   match change {
@@ -61,6 +75,7 @@ pub fn Line.select(edit self, candidate: Candidate) {
 
   // **Undo.** Selecting loses no letter.
   claim @typed() == (old self).typed()
+  claim @selected_bytes() == (old self).selected_bytes() + candidate.text.bytes
 
   letters = copy @open[..candidate.covered]
   rest = copy @open[candidate.covered..]
