@@ -89,6 +89,55 @@ export fn Engine.key(edit self, event: KeyEvent) -> Instructions {
       and (if c == ' ' { has_taken(result, shown, shown.highlighted) })
   }
 
+  // **One owner.** A letter goes into the line once, and the application doesn't get it.
+  spec before = old @composition.line
+  claim if is_typing and event.key is :character(c) and c is 'a'..='z' {
+    not result.pass_through
+      and result.commit == ""
+      and @composition.line.open
+        == before.open[..before.cursor] + [Ascii(c)] + before.open[before.cursor..]
+  }
+
+  // With no line, no other key is taken from the application, and a shortcut never is.
+  claim if event.stroke is not :release and not result.pass_through {
+    is_typing and (not before.is_empty() or event.key is :character('a'..='z'))
+  }
+
+  // A key that the application gets may finish the line, but doesn't edit it.
+  claim if result.pass_through {
+    (@composition.line == before and result.commit == "")
+      or (is_typing and @composition.line.is_empty())
+  }
+
+  // What's committed doesn't stay in the line to be committed again.
+  claim if result.commit != "" { @composition.line.is_empty() }
+
+  // A release is only consumed if the key's press was, and all of its repeats.
+  claim if @field is :text and event.stroke is :release {
+    result.pass_through == not (old @hidden_keys).has(event.code)
+  }
+
+  claim if @field is :text {
+    every code: u32 {
+      @hidden_keys.has(code)
+        == if code != event.code {
+          (old @hidden_keys).has(code)
+        } else {
+          not result.pass_through
+            and (event.stroke is :press
+              or (event.stroke is :repeat and (old @hidden_keys).has(code)))
+        }
+    }
+  }
+
+  // **Undo.**
+  claim if is_typing and event.key is :backspace and before.backspace_undoes() {
+    @composition.line.is_undo_of(before)
+      and result.commit == ""
+      and not result.pass_through
+      and identical(@vocabulary, old @vocabulary)
+  }
+
   if @field is not :text { return Instructions { ..just_hide, pass_through: true } }
 
   is_release = event.stroke is :release
@@ -118,6 +167,14 @@ export fn Engine.click(edit self, number: Int) -> Instructions {
   // **What I see.**
   claim if @field is :text { result.show == @view() }
   claim if @field is :text and (old self).view() is some(shown) { has_taken(result, shown, number) }
+
+  // **Undo.**
+  spec before = old @composition.line
+  claim if @composition.line.selections.size > before.selections.size {
+    @composition.line.has_just_selected_from(before)
+      and result.commit == ""
+      and identical(@vocabulary, old @vocabulary)
+  }
 
   if @field is not :text { return just_hide }
   commit = @run(:choose(number))
@@ -154,4 +211,26 @@ fn Engine.run(edit self, command: Command) -> Text {
   finished = @composition.run(command, @vocabulary) else return ""
   @vocabulary.learn(finished.selections)
   finished.text()
+}
+
+// **Undo.** Whenever a choice makes a partial selection, Backspace brings back the letters and the
+// selections from before it, and neither step commits or teaches anything.
+pub fn backspace_undoes_a_choice(edit engine: Engine, number: Int) -> ProofOnly<Bool> {
+  claim result
+
+  before = copy engine.composition.line
+  chosen = engine.click(number)
+  is_partial = engine.composition.line.selections.size > before.selections.size
+  undone = engine.key(KeyEvent { code: 0, key: :backspace, stroke: :press, is_shortcut: false })
+  after = engine.composition.line
+  proof_only(
+    if is_partial {
+      after.open == before.open
+        and after.selections == before.selections
+        and chosen.commit == ""
+        and undone.commit == ""
+        and not undone.pass_through
+        and identical(engine.vocabulary, old engine.vocabulary)
+    }
+  )
 }

@@ -53,6 +53,14 @@ pub fn Composition.new(
 
 // If the command finishes the line, this returns it and starts an empty one.
 pub fn Composition.run(edit self, command: Command, vocabulary: Vocabulary) -> Line? {
+  claim if command is :choose(_) and result is none {
+    @line == old @line or @line.has_just_selected_from(old @line)
+  }
+
+  claim if command is :change(:backspace) and (old @line).backspace_undoes() {
+    result is none and @line.is_undo_of(old @line)
+  }
+
   claim if result is not none { @line.is_empty() }
   claim if (old self).chosen_by(command) is some(text) {
     match result {

@@ -70,6 +70,19 @@ pub fn Line.apply(edit self, change: Edit) {
   }
 }
 
+// Whether this is `before` with one more selection, and no edit since.
+pub spec fn Line.has_just_selected_from(self, before: Line) -> Bool {
+  latest = @selections.last() else return false
+  before.is_undo_of(self) and @cursor == @open.size and latest.left_open == @open.size
+}
+
+// Whether this is `before` with its last selection turned back into letters.
+pub spec fn Line.is_undo_of(self, before: Line) -> Bool {
+  latest = before.selections.last() else return false
+  @selections == before.selections[..before.selections.size - 1]
+    and @open == latest.letters + before.open
+}
+
 pub fn Line.select(edit self, candidate: Candidate) {
   require candidate.covered <= @open.size
 
@@ -91,7 +104,7 @@ pub fn Line.select(edit self, candidate: Candidate) {
 
 // Backspace takes back the latest step, so it erases the letters that were added after a selection
 // before it undoes that. It also undoes one that's right behind the cursor.
-fn Line.backspace_undoes(self) -> Bool {
+pub fn Line.backspace_undoes(self) -> Bool {
   latest = @selections.last() else return false
   @cursor == 0 or (@cursor == @open.size and @open.size <= latest.left_open)
 }
