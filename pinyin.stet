@@ -3,6 +3,9 @@
 
 pub module
 
+// A panic would end the daemon, and leave the whole desktop without a keyboard.
+must only panic explicitly
+
 import ./core/composition { Command, Composition }
 import ./core/keys { HiddenKeys }
 import ./core/line { Line }

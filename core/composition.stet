@@ -9,6 +9,7 @@ import ./vocabulary { Vocabulary }
 // The menu is only ranked when the line changes. Showing and choosing both read it as it stands, so
 // nothing can reorder it between the two.
 pub type Composition { pub readonly line: Line, splits: Splits, menu: Menu }
+  claim every candidate in @menu.candidates { candidate.covered <= @line.open.size }
 
 pub type Command =
   | change(Edit)

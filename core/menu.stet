@@ -5,8 +5,11 @@ import ./ranking { Candidate }
 // The digit keys 1 to 9 choose from a page.
 pub type PageSize = Int where 1 <= it <= 9
 
-pub type Menu { candidates: List<Candidate>, pub readonly page_size: PageSize, highlighted: Size }
-  where highlighted == 0 or highlighted < candidates.size
+pub type Menu {
+  pub readonly candidates: List<Candidate>,
+  pub readonly page_size: PageSize,
+  highlighted: Size,
+} where highlighted == 0 or highlighted < candidates.size
 
 pub type Move = previous | next | previous_page | next_page
 

@@ -16,10 +16,18 @@ pub data Candidate {
 
 // Returns the candidates for the start of what was typed, best first.
 pub fn rank(splits: Splits, dictionary: Lexicon, learned: Lexicon) -> List<Candidate> {
+  claim every candidate in result { candidate.covered <= splits.typed.size }
+
   readings = readings_at(splits, skip_apostrophes(splits.typed, 0), dictionary, learned)
   var offers = List<Offer>()
   for reading in readings {
-    for phrase in reading.branch.finished() { offers.push(Offer { reading, phrase }) }
+    invariant every offer in offers { offer.reading.next <= splits.typed.size }
+
+    for phrase in reading.branch.finished() {
+      invariant every offer in offers { offer.reading.next <= splits.typed.size }
+
+      offers.push(Offer { reading, phrase })
+    }
   }
 
   offers.sort_by(offer => offer.order())
@@ -34,6 +42,8 @@ pub fn rank(splits: Splits, dictionary: Lexicon, learned: Lexicon) -> List<Candi
   }
 
   for offer in offers {
+    invariant every candidate in candidates { candidate.covered <= splits.typed.size }
+
     if listed.add(offer.phrase.text) { candidates.push(offer.candidate()) }
   }
 
@@ -75,6 +85,9 @@ fn readings_at(
   dictionary: Lexicon,
   learned: Lexicon,
 ) -> List<Reading> {
+  require start <= splits.typed.size
+  claim every reading in result { reading.next <= splits.typed.size }
+
   var pending: List<Reading> = [
     Reading { branch: dictionary.root(), is_learned: false, next: start },
     Reading { branch: learned.root(), is_learned: true, next: start },
@@ -84,11 +97,18 @@ fn readings_at(
   // exponential time.
   var found = List<Reading>(), seen = Set<(List<u8>, Bool, Size, Bool)>()
   while pending.pop() is some(reading) {
+    invariant every waiting in pending { waiting.next <= splits.typed.size }
+    invariant every done in found { done.next <= splits.typed.size }
+
     place = (copy reading.branch.prefix, reading.is_learned, reading.next, reading.is_guess)
     if not seen.put(place) { continue }
     if splits.pieces.get(reading.next) is some(pieces) {
       for piece in pieces {
+        invariant every waiting in pending { waiting.next <= splits.typed.size }
+
         for branch in follow(reading.branch, piece) {
+          invariant every waiting in pending { waiting.next <= splits.typed.size }
+
           pending.push(reading.extended(piece, branch))
         }
       }
@@ -139,6 +159,8 @@ data Step { start: Size, word: Candidate, log_likelihood: F64 }
 
 // Returns the likeliest row of words among those that reach furthest, unless that's a single word.
 fn best_sentence(splits: Splits, dictionary: Lexicon, learned: Lexicon) -> Candidate? {
+  claim if result is some(sentence) { sentence.covered <= splits.typed.size }
+
   first = skip_apostrophes(splits.typed, 0)
   var best = Map<Int, Step>()
   for start in first..min(first + sentence_horizon, splits.typed.size) {

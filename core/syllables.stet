@@ -40,7 +40,7 @@ pub data Piece {
   end: Size,
   // Where the next piece starts, which is after any apostrophes.
   next: Size,
-}
+} where letters.size <= max_syllable_size
 
 // The best splits of what was typed, as the pieces that start at each position, shortest first.
 pub type Splits { pub readonly typed: List<Ascii>, pub readonly pieces: List<List<Piece>> }
@@ -65,6 +65,8 @@ pub fn Syllabary.split(self, typed: [Ascii]) -> Splits {
   // For each position, the flaws in the best split of everything from there on.
   var flaws = List.filled(typed.size + 1, 0)
   for start in reverse 0..typed.size {
+    invariant every count in flaws { 0 <= count <= max_syllable_size * (typed.size - start) }
+
     if typed[start] == '\'' { continue }
     options = @pieces_at(typed, start)
     fewest = options.map(piece => piece.flaws() + flaws[piece.next]).min()
