@@ -196,14 +196,16 @@ fn best_sentence(splits: Splits, dictionary: Lexicon, learned: Lexicon) -> Candi
   }
 }
 
-// Adding 1 to both sides gives a chance to a phrase that has no weight.
+// Each phrase counts for 1 more than its weight, so that one with no weight has a chance.
 fn Offer.likelihood(self, dictionary: Lexicon, learned: Lexicon) -> F64 {
   total = if @reading.is_learned {
-    learned.total_weight + unseen_choices
+    total_count(learned) + unseen_choices
   } else {
-    dictionary.total_weight
+    total_count(dictionary)
   }
 
-  share = (F64(@phrase.weight) + 1.0) / (total + 1.0)
+  share = (F64(@phrase.weight) + 1.0) / total
   if @reading.is_guess { share * guess_likelihood } else { share }
 }
+
+fn total_count(source: Lexicon) -> F64 { source.total_weight + F64(source.phrases.size) }

@@ -114,3 +114,9 @@ test "each phrase is offered when it's typed in full" (words: List<Word>, has_ap
     )
   }
 }
+
+test "a dictionary without weights still lets preferences shape a sentence" {
+  dictionary = "他\tta\n她\tta\n" + "好\thao\n".repeat(1000)
+  expect ranked("tahao", "", dictionary)[0].text == "他好"
+  expect ranked("tahao", "她\tta\t1", dictionary)[0].text == "她好"
+}
