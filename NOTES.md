@@ -12,3 +12,14 @@
 4. **What I see.** The candidate that's committed is the one that was displayed at that number.
 5. **Passwords.** A password field teaches the engine nothing, and nothing typed there is shown.
 6. **No crash.** No key and no dictionary file takes the daemon down.
+
+## Other rules
+- The syllables are those that the dictionary uses. One of over six letters is refused, as no pinyin is that long. `lue` and `nue` are the same as `lve` and `nve`.
+- Letters are read as initials or unfinished syllables only as far as no split into whole syllables does better. So `xian` is never xia'n.
+- Candidates that cover more letters come first. Then come exact spellings before guesses (`xi` for xiang), then what was chosen most often, and then dictionary weight. Each text is listed once.
+- A sentence leads the list only if no single phrase covers as much without a guess. It reaches about 64 letters, and the rest of a longer line is offered once it's selected.
+- The line is drawn split as the highlighted candidate reads it. Candidates don't depend on the cursor.
+- A digit with no candidate, including 0, is consumed and does nothing. Space with no candidates commits the line as it stands.
+- Backspace at the end of the line erases letters added since the last selection before it undoes that. Right after the selected text, it always undoes.
+- Only committed selections are learned. A line of several selections and up to eight syllables also becomes a new phrase. Nothing learned expires.
+- When the focus moves, the releases of keys that are still down pass through.

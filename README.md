@@ -1,3 +1,78 @@
 # pinyin
 
-A pinyin composition engine for an input daemon written in C. SPEC.md says what it's for.
+A pinyin composition engine for an input daemon written in C. It turns keystrokes into an editable line of syllables, ranked Chinese candidates and committed text. The daemon keeps the keyboard, the windows and the files.
+
+It splits ambiguous letters (`xian` is 先 or 西安), reads initials (`zg` is 中国), offers whole sentences, lets you select part of a line and undo that, and learns your choices and new phrases.
+
+## Build it and try it
+
+```sh
+stet release pinyin.stet --lib c -o dist/c
+cc -O2 -iquote dist/c hosts/c/demo.c dist/c/libpinyin.a -pthread -o dist/demo
+dist/demo data/sample.dict dist/learned.txt "xi'an2" :backspace 1 ,
+```
+
+The demo prints the instructions for each key, and ends with:
+
+```text
+n          show xi'an|  [1.西安] 2.西 3.洗 4.喜
+2          show 西an|  [1.按] 2.安 3.案
+:backspace show xi'an|  [1.西安] 2.西 3.洗 4.喜
+1          commit 西安, hide
+,          hide, pass through
+```
+
+## Call it from C
+
+Include `pinyin.h`, and start from [hosts/c/demo.c](hosts/c/demo.c).
+
+| Call | When |
+|-|-|
+| `pinyin_Engine_new(dictionary, page_size)` | At the start, with the dictionary file's contents. It fails on a bad line, or a page size outside 1 to 9 |
+| `pinyin_Engine_focus(&engine, field)` | The focus moves to a `text` field, a `password` field or `no_field`. A new engine passes every key through until it's told of a text field |
+| `pinyin_Engine_key(&engine, &event)` | A key is pressed, repeats or is released. Report a repeat as `repeat`, and not as another press |
+| `pinyin_Engine_click(&engine, number)` | A candidate is clicked |
+| `pinyin_Engine_save_learned(&engine)`, `pinyin_Engine_load_learned(&engine, file)` | To keep preferences between runs. Loading an empty file forgets them |
+| `pinyin_drop_Engine(&engine)` | At the end |
+
+`focus`, `key` and `click` return a `pinyin_Instructions`. Follow it in this order, and then free it with `pinyin_drop_Instructions`:
+
+1. Insert `commit` in the application, unless it's empty.
+2. Draw `show`, or hide the window if there's none.
+3. If `pass_through` is true, send the key to the application. Otherwise it was consumed.
+
+Text is UTF-8, with a size and no zero byte. Use an engine from one thread at a time.
+
+A dictionary is UTF-8 text, like [data/sample.dict](data/sample.dict). Each line has a phrase, its pinyin and an optional weight, with tabs between them. Syllables have no tones, and have spaces or apostrophes between them. A larger weight means more common, and a line that begins with `#` is a comment. Learned phrases are saved in the same format.
+
+## Keys
+
+A letter from a to z starts a line. With no line, every other key belongs to the application. With one:
+
+| Key | What it does |
+|-|-|
+| a to z, `'` | Goes in at the cursor. Type `v` for ü, and `'` to force a syllable break |
+| 1 to 9, Space | Selects that candidate, or the highlighted one. The line is committed once no letters are left |
+| Backspace | Undoes a selection that was just made, or else erases a letter |
+| Left, Right, Home, End, Delete | Edit the letters that aren't selected |
+| Up, Down | Move the highlight |
+| `-`, `=`, Page Up, Page Down | Turn the page |
+| Enter | Commits the line as it stands, with its letters unconverted |
+| Escape | Drops the line |
+| Other punctuation, a capital | Commits the highlighted candidate and any letters after it, and then passes through |
+| A shortcut, or any other key | Passes through, and leaves the line alone |
+
+## What's proved
+
+- **Keys.** Each event gets one answer, which either consumes it or passes it through. In a text field, a letter goes into the line once and is consumed. No other press is consumed unless there's a line, and a shortcut's never is. A key that passes through either leaves the line alone or ends it, and a commit always empties it. A release is consumed only if its press and all its repeats were.
+- **Undo.** Backspace after a partial selection restores exactly the letters and selections from before it, and neither step commits or teaches anything. That's proved from end to end for a click. For the digits and Space, it's proved of the selecting and undoing that they share with a click, and tested from end to end.
+- **Apostrophes.** In no split does a syllable reach across an apostrophe. That candidates follow those splits is only tested.
+- **Candidates.** A digit, Space or a click takes the very text that the engine last showed at that number, and loading preferences doesn't reorder that page.
+- **Passwords.** Once the daemon has reported a password field, every key passes through and nothing is shown. No key or click there changes the engine at all.
+- **Crashes.** No index or sum in the library's own code can go out of range. Five assumptions about its data, such as that each syllable of a stored spelling ends in a space, are checked at run time. So are the enum values that C passes in. A failed check, or running out of memory, aborts the process unless the call is inside `pinyin_TRY`.
+
+## What's only tested
+
+Which splits are best, the ranking, learning, dictionary files, paging and cursor keys, what Enter and punctuation commit, how the line is drawn, and the C interface. tests/sessions.tests checks the rules over generated sessions, and test/hosts.sh runs the C callers.
+
+hosts/c/load.c tries a generated dictionary of 500,000 phrases. That takes about 0.2 s and 100 MB to load, and a key then takes about 0.1 ms. The worst case found, a long line of nothing but initials, takes about 20 ms a key. The ranking hasn't been tuned on a real dictionary.
