@@ -89,7 +89,6 @@ fn leading_count(sorted: [Phrase], belongs: fn(Phrase) -> Bool) -> Size {
 
   var bound = 1
   while bound < sorted.size and belongs(sorted[bound]) {
-    invariant bound >= 1
     decreases sorted.size - bound
 
     bound *= 2

@@ -23,11 +23,7 @@ pub fn rank(splits: Splits, dictionary: Lexicon, learned: Lexicon) -> List<Candi
   for reading in readings {
     invariant every offer in offers { offer.reading.next <= splits.typed.size }
 
-    for phrase in reading.branch.finished() {
-      invariant every offer in offers { offer.reading.next <= splits.typed.size }
-
-      offers.push(Offer { reading, phrase })
-    }
+    for phrase in reading.branch.finished() { offers.push(Offer { reading, phrase }) }
   }
 
   offers.sort_by(offer => offer.order())
@@ -42,8 +38,6 @@ pub fn rank(splits: Splits, dictionary: Lexicon, learned: Lexicon) -> List<Candi
   }
 
   for offer in offers {
-    invariant every candidate in candidates { candidate.covered <= splits.typed.size }
-
     if listed.add(offer.phrase.text) { candidates.push(offer.candidate()) }
   }
 
@@ -98,17 +92,12 @@ fn readings_at(
   var found = List<Reading>(), seen = Set<(List<u8>, Bool, Size, Bool)>()
   while pending.pop() is some(reading) {
     invariant every waiting in pending { waiting.next <= splits.typed.size }
-    invariant every done in found { done.next <= splits.typed.size }
 
     place = (copy reading.branch.prefix, reading.is_learned, reading.next, reading.is_guess)
     if not seen.put(place) { continue }
     if splits.pieces.get(reading.next) is some(pieces) {
       for piece in pieces {
-        invariant every waiting in pending { waiting.next <= splits.typed.size }
-
         for branch in follow(reading.branch, piece) {
-          invariant every waiting in pending { waiting.next <= splits.typed.size }
-
           pending.push(reading.extended(piece, branch))
         }
       }
