@@ -65,7 +65,7 @@ A letter from a to z starts a line. With no line, every other key belongs to the
 ## What's proved
 
 - **Keys.** Each event gets one answer, which either consumes it or passes it through. In a text field, a letter goes into the line once and is consumed. No other press is consumed unless there's a line, and a shortcut's never is. A key that passes through either leaves the line alone or ends it, and a commit always empties it. A release is consumed only if its press and all its repeats were.
-- **Undo.** Backspace after a partial selection restores exactly the letters and selections from before it, and neither step commits or teaches anything. That's proved from end to end for a click. For the digits and Space, it's proved of the selecting and undoing that they share with a click, and tested from end to end.
+- **Undo.** Backspace straight after a partial selection restores exactly the letters and selections from before it, and neither step commits or teaches anything.
 - **Apostrophes.** In no split does a syllable reach across an apostrophe. That candidates follow those splits is only tested.
 - **Candidates.** A digit, Space or a click takes the very text that the engine last showed at that number, and loading preferences doesn't reorder that page.
 - **Passwords.** Once the daemon has reported a password field, every key passes through and nothing is shown. No key or click there changes the engine at all.

@@ -134,6 +134,7 @@ export fn Engine.key(edit self, event: KeyEvent) -> Instructions {
   }
 
   // **Undo.**
+  claim selects_reversibly(old self, self, result)
   claim if is_typing and event.key is :backspace and before.backspace_undoes() {
     @composition.line.is_undo_of(before)
       and result.commit == ""
@@ -172,12 +173,7 @@ export fn Engine.click(edit self, number: Int) -> Instructions {
   claim if @field is :text and (old self).view() is some(shown) { has_taken(result, shown, number) }
 
   // **Undo.**
-  spec before = old @composition.line
-  claim if @composition.line.selections.size > before.selections.size {
-    @composition.line.has_just_selected_from(before)
-      and result.commit == ""
-      and identical(@vocabulary, old @vocabulary)
-  }
+  claim selects_reversibly(old self, self, result)
 
   if @field is not :text { return just_hide }
   commit = @run(:choose(number))
@@ -200,10 +196,20 @@ export fn Engine.load_learned(edit self, file: [u8]) fails BadLine {
 // committed text or on the line.
 spec fn has_taken(answer: Instructions, shown: View, number: Int) -> Bool {
   chosen = shown.candidates.get(number - 1) else return true
+  if answer.pass_through { return false }
   expected = shown.selected() + chosen.bytes
   match answer.show {
     some(view) => answer.commit == "" and view.selected() == expected
     none => answer.commit.bytes == expected
+  }
+}
+
+// If an event made a partial selection, the line kept its letters, and nothing else has happened.
+spec fn selects_reversibly(before: Engine, after: Engine, answer: Instructions) -> Bool {
+  if after.composition.line.selections.size > before.composition.line.selections.size {
+    after.composition.line.has_just_selected_from(before.composition.line)
+      and answer.commit == ""
+      and identical(after.vocabulary, before.vocabulary)
   }
 }
 
@@ -216,13 +222,19 @@ fn Engine.run(edit self, command: Command) -> Text {
   finished.text()
 }
 
+pub type Choice = by_key(KeyEvent) | by_click(Int)
+
 // **Undo.** Whenever a choice makes a partial selection, Backspace brings back the letters and the
 // selections from before it, and neither step commits or teaches anything.
-pub fn backspace_undoes_a_choice(edit engine: Engine, number: Int) -> ProofOnly<Bool> {
+pub fn backspace_undoes_a_choice(edit engine: Engine, choice: Choice) -> ProofOnly<Bool> {
   claim result
 
   before = copy engine.composition.line
-  chosen = engine.click(number)
+  chosen = match choice {
+    :by_key(event) => engine.key(event)
+    :by_click(number) => engine.click(number)
+  }
+
   is_partial = engine.composition.line.selections.size > before.selections.size
   undone = engine.key(KeyEvent { code: 0, key: :backspace, stroke: :press, is_shortcut: false })
   after = engine.composition.line

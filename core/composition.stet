@@ -54,8 +54,8 @@ pub fn Composition.new(
 
 // If the command finishes the line, this returns it and starts an empty one.
 pub fn Composition.run(edit self, command: Command, vocabulary: Vocabulary) -> Line? {
-  claim if command is :choose(_) and result is none {
-    @line == old @line or @line.has_just_selected_from(old @line)
+  claim if @line.selections.size > (old @line).selections.size {
+    result is none and @line.has_just_selected_from(old @line)
   }
 
   claim if command is :change(:backspace) and (old @line).backspace_undoes() {
