@@ -115,6 +115,9 @@ export fn Engine.key(edit self, event: KeyEvent) -> Instructions {
   // What's committed doesn't stay in the line to be committed again.
   claim if result.commit != "" { @composition.line.is_empty() }
 
+  // A key doesn't act again as it comes up, whoever gets the release.
+  claim if event.stroke is :release { has_done_nothing(old self, self, result) }
+
   // A release is only consumed if the key's press was, and all of its repeats.
   claim if @field is :text and event.stroke is :release {
     result.pass_through == not (old @hidden_keys).has(event.code)
@@ -202,6 +205,13 @@ spec fn has_taken(answer: Instructions, shown: View, number: Int) -> Bool {
     some(view) => answer.commit == "" and view.selected() == expected
     none => answer.commit.bytes == expected
   }
+}
+
+// The line, the candidates and what was learned are as they were, and nothing is committed.
+spec fn has_done_nothing(before: Engine, after: Engine, answer: Instructions) -> Bool {
+  identical(after.composition, before.composition)
+    and identical(after.vocabulary, before.vocabulary)
+    and answer.commit == ""
 }
 
 // If an event made a partial selection, the line kept its letters, and nothing else has happened.

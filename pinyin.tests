@@ -112,6 +112,29 @@ test "a release goes where its press went, whatever has happened since" {
   expect desktop.send(:character('x'), :release, code: 4)
 }
 
+test "a consumed release doesn't act again" {
+  key = each(
+    Key.delete,
+    :backspace,
+    :left,
+    :right,
+    :up,
+    :down,
+    :page_down,
+    :character('a'),
+    :character('\''),
+    :character('2'),
+  )
+  var desktop = Desktop.new()
+  desktop.write("shishishi")
+  for setup in [Key.left, :left, :left, :down, :down] { desktop.send(setup) }
+
+  expect not desktop.send(key)
+  pressed = desktop.window
+  expect not desktop.send(key, :release)
+  expect desktop.window == pressed and desktop.document == ""
+}
+
 test "a key that changes sides as it repeats isn't left stuck down" {
   var desktop = Desktop.new()
   expect desktop.send(:character('n'), is_shortcut: true)
