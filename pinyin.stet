@@ -92,8 +92,23 @@ export fn Engine.key(edit self, event: KeyEvent) -> Instructions {
       and (if c == ' ' { has_taken(result, shown, shown.highlighted) })
   }
 
-  // **One owner.** A letter goes into the line once, and the application doesn't get it.
+  // Punctuation commits the highlighted candidate in place of its letters, and then passes through.
   spec before = old @composition.line
+  claim if is_typing and is_punctuation(event.key) and (old self).view() is some(shown) {
+    result.pass_through
+      and result.show is none
+      and result.commit.bytes
+        == shown.selected() + shown.highlighted_text() + (old @composition).after_highlighted()
+  }
+
+  // Enter takes no candidate.
+  claim if is_typing and event.key is :enter and (old self).view() is some(shown) {
+    not result.pass_through
+      and result.show is none
+      and result.commit.bytes == shown.selected() + before.open
+  }
+
+  // **One owner.** A letter goes into the line once, and the application doesn't get it.
   claim if is_typing and event.key is :character(c) and c is 'a'..='z' {
     not result.pass_through
       and result.commit == ""
@@ -193,6 +208,11 @@ export fn Engine.load_learned(edit self, file: [u8]) fails BadLine {
   claim @view() == (old self).view()
 
   @vocabulary.load_learned(file)
+}
+
+// Any printable character that has no job in a line, which includes the capitals.
+spec fn is_punctuation(key: Key) -> Bool {
+  key is :character(c) and c > ' ' and c is not 'a'..='z' | '0'..='9' | '\'' | '-' | '=' | 0x7f
 }
 
 // If `shown` had a candidate at this number, it now follows what was selected there, either in the

@@ -63,6 +63,24 @@ test written {
   "1 + 2 = 3 - 'A'" => "1 + 2 = 3 - 'A'"
 }
 
+fn punctuated(typed: Str, pressed: [Key]) -> Text {
+  var desktop = Desktop.new()
+  desktop.write(typed)
+  for key in pressed { desktop.send(key) }
+  desktop.write(",")
+  expect desktop.window is none
+  desktop.document
+}
+
+test punctuated {
+  "shi", [:down]             => "时,"
+  "shi", [:page_down, :down] => "式,"
+  "shi", [:down, :home]      => "时,"
+  "xi'an", [:down]           => "西an,"
+  "nihao3", [:down]          => "尼号,"
+  "niv1", []                 => "你v,"
+}
+
 test "editing keys are the application's, except while there's a line" {
   key = each(
     Key.enter, :escape, :backspace, :delete, :left, :right, :home, :end, :up, :down, :page_up,

@@ -42,6 +42,10 @@ pub data View {
 
 pub spec fn View.selected(self) -> [u8] { @line.bytes.first_items(@selected_size) }
 
+pub spec fn View.highlighted_text(self) -> [u8] {
+  if @candidates.get(@highlighted - 1) is some(text) { text.bytes } else { [] }
+}
+
 pub fn Composition.new(
   take line: Line,
   vocabulary: Vocabulary,
@@ -69,6 +73,13 @@ pub fn Composition.run(edit self, command: Command, vocabulary: Vocabulary) -> L
         done.open.is_empty() and done.selected_bytes() == (old @line).selected_bytes() + text
       none => @line.selected_bytes() == (old @line).selected_bytes() + text and not @line.is_empty()
     }
+  }
+
+  claim if command is :accept_and_finish {
+    result is some(done)
+      and done.selected_bytes()
+        == (old @line).selected_bytes() + ((old self).chosen_by(:accept) else [])
+      and done.open == (old self).after_highlighted()
   }
 
   var line = copy @line
@@ -115,6 +126,12 @@ spec fn Composition.chosen_by(self, command: Command) -> [u8]? {
   }
 
   if 1 <= number <= @menu.page().size { @menu.page()[number - 1].text.bytes } else { none }
+}
+
+// The open letters that the highlighted candidate doesn't stand for.
+pub spec fn Composition.after_highlighted(self) -> [Ascii] {
+  candidate = @menu.page().get(@menu.highlighted_number() - 1) else return @line.open
+  @line.open[candidate.covered..]
 }
 
 // Returns none if there's nothing to show.

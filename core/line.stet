@@ -45,7 +45,7 @@ pub fn Line.selected_text(self) -> Text {
 
 // Returns what committing the line as it stands would send to the application.
 pub fn Line.text(self) -> Text {
-  claim if @open.is_empty() { result.bytes == @selected_bytes() }
+  claim result.bytes == @selected_bytes() + @open
 
   @selected_text() + Text.of(@open)
 }
