@@ -44,6 +44,8 @@ pub type Engine {
   field: Field,
 }
   // **Passwords.** Only `focus` leaves a password field, and no event there teaches anything.
+  // These two are proved, though the C header lists any `every method` claim as not proved. So each
+  // method states its own share too, and these are here for methods that are added later.
   claim every pub method except [focus] { @field == old @field }
   claim every pub method except [load_learned] {
     if old @field is :password { identical(@vocabulary, old @vocabulary) }
@@ -62,6 +64,7 @@ export fn Engine.new(dictionary: [u8], page_size: Int) -> Engine fails BadSetup 
 // Call this whenever the focus moves or the field changes its kind. An unfinished line is dropped,
 // since committing it could put it in the wrong field.
 export fn Engine.focus(edit self, field: Field) -> Instructions {
+  // **Passwords.** Moving the focus teaches nothing.
   claim @field == field and identical(@vocabulary, old @vocabulary)
   claim result == just_hide and @view() is none
   claim every code: u32 { not @hidden_keys.has(code) }
@@ -77,7 +80,8 @@ export fn Engine.focus(edit self, field: Field) -> Instructions {
 // Call this once for each press, repeat and release of a key.
 export fn Engine.key(edit self, event: KeyEvent) -> Instructions {
   // **Passwords.** The key leaves no trace at all.
-  claim if @field is not :text {
+  claim @field == old @field
+  claim if old @field is not :text {
     identical(self, old self)
       and result.pass_through
       and result.commit == ""
@@ -184,7 +188,9 @@ export fn Engine.key(edit self, event: KeyEvent) -> Instructions {
 // Call this when the user clicks the candidate at a number. It does what that digit key does, and
 // ignores a number that isn't on the page.
 export fn Engine.click(edit self, number: Int) -> Instructions {
-  claim if @field is not :text { identical(self, old self) and result == just_hide }
+  // **Passwords.**
+  claim @field == old @field
+  claim if old @field is not :text { identical(self, old self) and result == just_hide }
 
   // **What I see.**
   claim if @field is :text { result.show == @view() }
@@ -206,6 +212,9 @@ export fn Engine.save_learned(self) -> Text { @vocabulary.save_learned() }
 export fn Engine.load_learned(edit self, file: [u8]) fails BadLine {
   // **What I see.** The page that's on the screen keeps its order.
   claim @view() == (old self).view()
+
+  // **Passwords.** A password field is still one afterward.
+  claim @field == old @field
 
   @vocabulary.load_learned(file)
 }

@@ -216,6 +216,15 @@ test "a password field gets its keys as typed, and teaches nothing" {
   expect desktop.window is none and desktop.engine.save_learned() == before
 }
 
+test "loading preferences doesn't leave a password field" {
+  var desktop = Desktop.new()
+  desktop.focus(:password)
+  desktop.engine.load_learned("诗\tshi\t9")
+  loaded = desktop.engine.save_learned()
+  desktop.write("shi2")
+  expect desktop.document == "shi2" and desktop.engine.save_learned() == loaded
+}
+
 test "a new engine doesn't assume that it's in a text field" {
   var desktop = Desktop { engine: Engine.new(sample_dictionary, 5) }
   desktop.write("ni ")
