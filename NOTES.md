@@ -20,6 +20,6 @@
 - A sentence leads the list only if no single phrase covers as much without a guess. It reaches about 64 letters, and the rest of a longer line is offered once it's selected.
 - The line is drawn split as the highlighted candidate reads it. Candidates don't depend on the cursor.
 - A digit with no candidate, including 0, is consumed and does nothing. Space with no candidates commits the line as it stands.
-- Backspace at the end of the line erases letters added since the last selection before it undoes that. Right after the selected text, it always undoes.
+- Backspace at the end of the line erases letters added since the last selection before it undoes that. So it goes on erasing while any of them is left, even one that was put in the middle. Right after the selected text, it always undoes.
 - Only committed selections are learned. A line of several selections and up to eight syllables also becomes a new phrase. Nothing learned expires.
 - When the focus moves, the releases of keys that are still down pass through.

@@ -9,16 +9,20 @@ pub data Selection {
   words: List<Phrase>,
   // What it replaced. The phrase's own spelling would lose abbreviations and apostrophes.
   letters: List<Ascii>,
-  // How many letters it left open.
-  left_open: Size,
-}
+  // Those letters' depths, for when it's undone.
+  depths: List<Size>,
+} where depths.size == letters.size
 
 // The cursor is a position in the open letters.
 pub type Line {
   pub readonly selections: List<Selection> = [],
   pub readonly open: List<Ascii> = [],
   pub readonly cursor: Size = 0,
-} where cursor <= open.size
+  // For each open letter, how many of the selections were made before it was typed. A count of the
+  // added letters wouldn't do, since the user can add and erase them anywhere.
+  depths: List<Size> = [],
+} where cursor <= open.size and depths.size == open.size
+  claim every depth in @depths { depth <= @selections.size }
 
 pub type Edit = insert(Ascii) | backspace | delete | left | right | home | end
 
@@ -54,15 +58,16 @@ pub fn Line.apply(edit self, change: Edit) {
   match change {
     :insert(letter) => {
       @open.insert(@cursor, letter)
+      @depths.insert(@cursor, @selections.size)
       @cursor += 1
     }
     :backspace => if @backspace_undoes() {
       @undo()
     } else if @cursor > 0 {
       @cursor -= 1
-      _ = @open.remove(@cursor)
+      @erase_at_cursor()
     }
-    :delete => if @cursor < @open.size { _ = @open.remove(@cursor) }
+    :delete => if @cursor < @open.size { @erase_at_cursor() }
     :left => if @cursor > 0 { @cursor -= 1 }
     :right => if @cursor < @open.size { @cursor += 1 }
     :home => @cursor = 0
@@ -70,10 +75,18 @@ pub fn Line.apply(edit self, change: Edit) {
   }
 }
 
+fn Line.erase_at_cursor(edit self) {
+  require @cursor < @open.size
+
+  _ = @open.remove(@cursor)
+  _ = @depths.remove(@cursor)
+}
+
 // Whether this is `before` with one more selection, and no edit since.
 pub spec fn Line.has_just_selected_from(self, before: Line) -> Bool {
-  latest = @selections.last() else return false
-  before.is_undo_of(self) and @cursor == @open.size and latest.left_open == @open.size
+  before.is_undo_of(self)
+    and @cursor == @open.size
+    and every depth in @depths { depth < @selections.size }
 }
 
 // Whether this is `before` with its last selection turned back into letters.
@@ -96,17 +109,17 @@ pub fn Line.select(edit self, candidate: Candidate) {
     text: candidate.text,
     words: candidate.words,
     letters,
-    left_open: rest.size,
+    depths: copy @depths[..candidate.covered],
   })
 
-  (@cursor, @open) = (rest.size, rest)
+  (@cursor, @open, @depths) = (rest.size, rest, copy @depths[candidate.covered..])
 }
 
 // Backspace takes back the latest step, so it erases the letters that were added after a selection
 // before it undoes that. It also undoes one that's right behind the cursor.
 pub fn Line.backspace_undoes(self) -> Bool {
-  latest = @selections.last() else return false
-  @cursor == 0 or (@cursor == @open.size and @open.size <= latest.left_open)
+  if @selections.is_empty() { return false }
+  @cursor == 0 or (@cursor == @open.size and not @depths.has(@selections.size))
 }
 
 fn Line.undo(edit self) {
@@ -114,7 +127,8 @@ fn Line.undo(edit self) {
   claim @typed() == (old self).typed()
 
   latest = @selections.pop() else return
-  @open = latest.letters + @open
+  depths: List<Size> = (latest.depths + @depths).map(depth => min(depth, @selections.size))
+  (@open, @depths) = (latest.letters + @open, depths)
   @cursor = @open.size
 }
 

@@ -1,5 +1,5 @@
 fn selection(words: Str) -> Selection {
-  Selection { text: "", words: phrases.parse(words), letters: [], left_open: 0 }
+  Selection { text: "", words: phrases.parse(words), letters: [], depths: [] }
 }
 
 fn learned_from(selections: [Selection]) -> Text {
