@@ -8,7 +8,7 @@ must only panic explicitly
 
 import ./core/composition { Command, Composition }
 import ./core/keys { HiddenKeys }
-import ./core/line { Line }
+import ./core/line { Edit, Line }
 import ./core/menu { PageSize }
 import ./core/phrases
 import ./core/vocabulary { Vocabulary }
@@ -120,6 +120,15 @@ export fn Engine.key(edit self, event: KeyEvent) -> Instructions {
         == before.open[..before.cursor] + [Ascii(c)] + before.open[before.cursor..]
   }
 
+  // With a line, each editing key is consumed, makes its own edit once, and does nothing else. That
+  // includes whether Backspace erases or undoes.
+  claim if is_typing and not before.is_empty() and edit_by(event.key) is some(change) {
+    @composition.line.is_edit_of(before, change)
+      and result.commit == ""
+      and not result.pass_through
+      and identical(@vocabulary, old @vocabulary)
+  }
+
   // With no line, no other key is taken from the application, and a shortcut never is.
   claim if event.stroke is not :release and not result.pass_through {
     is_typing and (not before.is_empty() or event.key is :character('a'..='z'))
@@ -157,12 +166,6 @@ export fn Engine.key(edit self, event: KeyEvent) -> Instructions {
 
   // **Undo.**
   claim selects_reversibly(old self, self, result)
-  claim if is_typing and event.key is :backspace and before.backspace_undoes() {
-    @composition.line.is_undo_of(before)
-      and result.commit == ""
-      and not result.pass_through
-      and identical(@vocabulary, old @vocabulary)
-  }
 
   if @field is not :text { return Instructions { ..just_hide, pass_through: true } }
 
@@ -217,6 +220,19 @@ export fn Engine.load_learned(edit self, file: [u8]) fails BadLine {
   claim @field == old @field
 
   @vocabulary.load_learned(file)
+}
+
+spec fn edit_by(key: Key) -> Edit? {
+  match key {
+    :character(c) if c is 'a'..='z' | '\'' => :insert(Ascii(c))
+    :backspace => :backspace
+    :delete => :delete
+    :left => :left
+    :right => :right
+    :home => :home
+    :end => :end
+    else => none
+  }
 }
 
 // Any printable character that has no job in a line, which includes the capitals.
@@ -275,7 +291,7 @@ pub fn backspace_undoes_a_choice(edit engine: Engine, choice: Choice) -> ProofOn
   }
 
   is_partial = engine.composition.line.selections.size > before.selections.size
-  undone = engine.key(KeyEvent { code: 0, key: :backspace, stroke: :press, is_shortcut: false })
+  undone = engine.key(press_of(:backspace))
   after = engine.composition.line
   proof_only(
     if is_partial {
@@ -287,4 +303,20 @@ pub fn backspace_undoes_a_choice(edit engine: Engine, choice: Choice) -> ProofOn
         and identical(engine.vocabulary, old engine.vocabulary)
     }
   )
+}
+
+// **Undo.** Whatever was selected and edited before, Backspace after a letter erases just that
+// letter, and never costs the user a selection.
+pub fn backspace_erases_a_new_letter(edit engine: Engine, letter: u32) -> Bool {
+  require letter is 'a'..='z'
+  claim result
+
+  before = copy engine.composition.line
+  _ = engine.key(press_of(:character(letter)))
+  _ = engine.key(press_of(:backspace))
+  engine.composition.line == before
+}
+
+fn press_of(key: Key) -> KeyEvent {
+  KeyEvent { code: 0, key, stroke: :press, is_shortcut: false }
 }

@@ -62,9 +62,7 @@ pub fn Composition.run(edit self, command: Command, vocabulary: Vocabulary) -> L
     result is none and @line.has_just_selected_from(old @line)
   }
 
-  claim if command is :change(:backspace) and (old @line).backspace_undoes() {
-    result is none and @line.is_undo_of(old @line)
-  }
+  claim if command is :change(change) { result is none and @line.is_edit_of(old @line, change) }
 
   claim if result is not none { @line.is_empty() }
   claim if (old self).chosen_by(command) is some(text) {

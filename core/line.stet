@@ -55,6 +55,8 @@ pub fn Line.text(self) -> Text {
 }
 
 pub fn Line.apply(edit self, change: Edit) {
+  claim @is_edit_of(old self, change)
+
   match change {
     :insert(letter) => {
       @open.insert(@cursor, letter)
@@ -82,11 +84,58 @@ fn Line.erase_at_cursor(edit self) {
   _ = @depths.remove(@cursor)
 }
 
+// Whether this is `before` with the edit made exactly once.
+pub spec fn Line.is_edit_of(self, before: Line, change: Edit) -> Bool {
+  at = before.cursor
+  match change {
+    :insert(letter) => @has_inserted(before, letter)
+    :backspace if before.is_ready_to_undo() => @is_undo_of(before) and @cursor == @open.size
+    :backspace => if at > 0 { @has_erased(before, at - 1) } else { self == before }
+    :delete => if at < before.open.size { @has_erased(before, at) } else { self == before }
+    :left => @has_moved(before, max(at - 1, 0))
+    :right => @has_moved(before, min(at + 1, before.open.size))
+    :home => @has_moved(before, 0)
+    :end => @has_moved(before, before.open.size)
+  }
+}
+
+// **Undo.** The rule in NOTES.md: Backspace undoes right after the selected text, and at the end of
+// the line once no letter is left that was added since the last selection.
+spec fn Line.is_ready_to_undo(self) -> Bool {
+  not @selections.is_empty()
+    and (@cursor == 0 or (@cursor == @open.size and @has_no_added_letter()))
+}
+
+spec fn Line.has_no_added_letter(self) -> Bool {
+  every depth in @depths { depth < @selections.size }
+}
+
+spec fn Line.has_inserted(self, before: Line, letter: Ascii) -> Bool {
+  at = before.cursor
+  @selections == before.selections
+    and @open == before.open[..at] + [letter] + before.open[at..]
+    and @depths == before.depths[..at] + [@selections.size] + before.depths[at..]
+    and @cursor == at + 1
+}
+
+spec fn Line.has_erased(self, before: Line, at: Int) -> Bool {
+  0 <= at < before.open.size
+    and @selections == before.selections
+    and @open == before.open.without(at)
+    and @depths == before.depths.without(at)
+    and @cursor == at
+}
+
+spec fn Line.has_moved(self, before: Line, to: Int) -> Bool {
+  @selections == before.selections
+    and @open == before.open
+    and @depths == before.depths
+    and @cursor == to
+}
+
 // Whether this is `before` with one more selection, and no edit since.
 pub spec fn Line.has_just_selected_from(self, before: Line) -> Bool {
-  before.is_undo_of(self)
-    and @cursor == @open.size
-    and every depth in @depths { depth < @selections.size }
+  before.is_undo_of(self) and @cursor == @open.size and @has_no_added_letter()
 }
 
 // Whether this is `before` with its last selection turned back into letters.
@@ -94,6 +143,9 @@ pub spec fn Line.is_undo_of(self, before: Line) -> Bool {
   latest = before.selections.last() else return false
   @selections == before.selections[..before.selections.size - 1]
     and @open == latest.letters + before.open
+    and every at, depth in latest.depths + before.depths {
+      @depths[at] == min(depth, @selections.size)
+    }
 }
 
 pub fn Line.select(edit self, candidate: Candidate) {
@@ -117,7 +169,7 @@ pub fn Line.select(edit self, candidate: Candidate) {
 
 // Backspace takes back the latest step, so it erases the letters that were added after a selection
 // before it undoes that. It also undoes one that's right behind the cursor.
-pub fn Line.backspace_undoes(self) -> Bool {
+fn Line.backspace_undoes(self) -> Bool {
   if @selections.is_empty() { return false }
   @cursor == 0 or (@cursor == @open.size and not @depths.has(@selections.size))
 }
