@@ -105,8 +105,10 @@ export fn Engine.key(edit self, event: KeyEvent) -> Instructions {
         == shown.selected() + shown.highlighted_text() + (old @composition).after_highlighted()
   }
 
-  // Enter takes no candidate.
-  claim if is_typing and event.key is :enter and (old self).view() is some(shown) {
+  // Enter commits the line as it stands, and so does Space if there are no candidates.
+  claim if is_typing
+      and (old self).view() is some(shown)
+      and (event.key is :enter or (event.key is :character(' ') and shown.candidates.is_empty())) {
     not result.pass_through
       and result.show is none
       and result.commit.bytes == shown.selected() + before.open
@@ -129,6 +131,25 @@ export fn Engine.key(edit self, event: KeyEvent) -> Instructions {
       and identical(@vocabulary, old @vocabulary)
   }
 
+  // A digit with no candidate is consumed, and does nothing.
+  claim if is_typing
+      and event.key is :character(c)
+      and c is '0'..='9'
+      and (old self).view() is some(shown)
+      and shown.candidates.get(c - '1') is none {
+    not result.pass_through and has_done_nothing(old self, self, result)
+  }
+
+  // Looking through the candidates keeps the line, and Escape drops it. Neither commits or teaches.
+  claim if is_typing
+      and not before.is_empty()
+      and (is_browsing(event.key) or event.key is :escape) {
+    (if event.key is :escape { result.show is none } else { @composition.line == before })
+      and result.commit == ""
+      and not result.pass_through
+      and identical(@vocabulary, old @vocabulary)
+  }
+
   // With no line, no other key is taken from the application, and a shortcut never is.
   claim if event.stroke is not :release and not result.pass_through {
     is_typing and (not before.is_empty() or event.key is :character('a'..='z'))
@@ -138,6 +159,11 @@ export fn Engine.key(edit self, event: KeyEvent) -> Instructions {
   claim if result.pass_through {
     (@composition.line == before and result.commit == "")
       or (is_typing and @composition.line.is_empty())
+  }
+
+  // Only punctuation acts on both sides.
+  claim if result.pass_through and not (is_typing and is_punctuation(event.key)) {
+    has_done_nothing(old self, self, result)
   }
 
   // What's committed doesn't stay in the line to be committed again.
@@ -198,6 +224,9 @@ export fn Engine.click(edit self, number: Int) -> Instructions {
   // **What I see.**
   claim if @field is :text { result.show == @view() }
   claim if @field is :text and (old self).view() is some(shown) { has_taken(result, shown, number) }
+  claim if (old self).view() is some(shown) and not 1 <= number <= shown.candidates.size {
+    has_done_nothing(old self, self, result)
+  }
 
   // **Undo.**
   claim selects_reversibly(old self, self, result)
@@ -233,6 +262,10 @@ spec fn edit_by(key: Key) -> Edit? {
     :end => :end
     else => none
   }
+}
+
+spec fn is_browsing(key: Key) -> Bool {
+  key is :up | :down | :page_up | :page_down | :character('-' | '=')
 }
 
 // Any printable character that has no job in a line, which includes the capitals.

@@ -137,6 +137,11 @@ pub fn Composition.view(self) -> View? {
   claim (result is none) == @line.is_empty()
   claim if result is some(view) { view.selected() == @line.selected_bytes() }
   claim if result is some(view) {
+    view.selected_size <= view.cursor <= view.line.size
+      and without_spaces(view.line.bytes[view.selected_size..]) == without_spaces(@line.open)
+  }
+
+  claim if result is some(view) {
     view.highlighted == @menu.highlighted_number()
       and view.candidates.size == @menu.page().size
       and every index, text in view.candidates { text == @menu.page()[index].text }
@@ -148,6 +153,9 @@ pub fn Composition.view(self) -> View? {
   ends = Set.of(@syllable_ends())
   var line = copy selected, cursor = selected.size
   for at, letter in @line.open {
+    invariant selected.size <= cursor <= line.size
+    invariant without_spaces(line.bytes[selected.size..]) == without_spaces(@line.open[..at])
+
     if ends.has(at) and letter != '\'' { line.push(' ') }
     line.push(letter)
     if at < @line.cursor { cursor = line.size }
@@ -163,6 +171,8 @@ pub fn Composition.view(self) -> View? {
     has_next_page: @menu.has_next_page(),
   }
 }
+
+spec fn without_spaces(text: [u8]) -> [u8] { text.filter(c => c != ' ') }
 
 // The letters are split as the highlighted candidate reads them.
 fn Composition.syllable_ends(self) -> List<Size> {
