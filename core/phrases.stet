@@ -11,6 +11,11 @@ pub data Phrase {
   weight: Weight,
 }
 
+// Whether this is the spelling of a single syllable, and one that begins with these letters.
+pub spec fn is_syllable_from(letters: [u8], spelling: [u8]) -> Bool {
+  letters.is_prefix_of(spelling) and spelling.find(' ') == spelling.size - 1
+}
+
 pub type Fault = not_utf8 | wrong_columns | bad_pinyin | bad_weight
 
 // The first line of a file that couldn't be read. Lines are numbered from 1.
