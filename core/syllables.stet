@@ -2,18 +2,30 @@
 // and fan'gan, all of them are kept, and the ranking of phrases decides.
 
 import ./phrases { Phrase, max_syllable_size, standard_form }
+import ./spelling { with_v }
 
 // The syllables that a dictionary uses. Each start of one maps to whether it's a syllable itself.
 pub type Syllabary { is_whole: Map<Text, Bool> }
+  claim every start, _ in @is_whole { not start.has(' ') }
 
 pub fn Syllabary.new(dictionary: [Phrase]) -> Syllabary {
   var syllables = Set<Text>(), is_whole = Map<Text, Bool>()
   for phrase in dictionary {
-    for syllable in phrase.spelling.words() { syllables.add(syllable) }
+    invariant every known in syllables { not known.has(' ') }
+
+    for syllable in phrase.spelling.words() {
+      invariant every known in syllables { not known.has(' ') }
+
+      syllables.add(syllable)
+    }
   }
 
   for syllable in syllables {
+    invariant every known, _ in is_whole { not known.has(' ') }
+
     for size in 1..=syllable.size {
+      invariant every known, _ in is_whole { not known.has(' ') }
+
       start = syllable.first_bytes(size)
       is_whole[start] = syllables.has(start)
     }
@@ -52,11 +64,14 @@ pub type Splits { pub readonly typed: List<Ascii>, pub readonly pieces: List<Lis
     every piece in options { is_unbroken(@typed, start, piece) }
   }
 
-// The piece covers only letters, and only apostrophes are skipped after it.
-spec fn is_unbroken(typed: [Ascii], start: Int, piece: Piece) -> Bool {
+// The piece covers only letters, and only apostrophes are skipped after it. Those are the letters
+// that are looked up, and they can't match more than one syllable of a spelling.
+pub spec fn is_unbroken(typed: [Ascii], start: Int, piece: Piece) -> Bool {
   0 <= start < piece.end <= piece.next <= typed.size
     and (every at in start..piece.end { typed[at] != '\'' })
     and (every at in piece.end..piece.next { typed[at] == '\'' })
+    and piece.letters.bytes == with_v(typed[start..piece.end])
+    and (piece.fit is :stray or not piece.letters.has(' '))
 }
 
 pub fn Syllabary.split(self, typed: [Ascii]) -> Splits {
