@@ -1,8 +1,11 @@
 // Finds the candidates for some letters, and puts them in order.
 
+part proofs/ranking
+
 import ./lexicon { Branch, Lexicon }
 import ./phrases { Phrase }
-import ./syllables { Piece, Splits, skip_apostrophes }
+import ./spelling { add_apostrophes, add_syllable, add_word, spells, stands_for }
+import ./syllables { Piece, Splits, is_unbroken, skip_apostrophes }
 
 pub data Candidate {
   text: Text,
@@ -14,14 +17,21 @@ pub data Candidate {
   covered: Size,
 }
 
+// Whether it's spelled by exactly what was typed from `start` up to `covered`.
+pub spec fn Candidate.reads(self, typed: [Ascii], start: Int) -> Bool {
+  0 <= start < @covered <= typed.size and stands_for(@text, @words, typed[start..@covered])
+}
+
 // Returns the candidates for the start of what was typed, best first.
 pub fn rank(splits: Splits, dictionary: Lexicon, learned: Lexicon) -> List<Candidate> {
-  claim every candidate in result { candidate.covered <= splits.typed.size }
+  // **Apostrophe.**
+  claim every candidate in result { candidate.reads(splits.typed, 0) }
 
-  readings = readings_at(splits, skip_apostrophes(splits.typed, 0), dictionary, learned)
+  first = skip_apostrophes(splits.typed, 0)
+  readings = readings_at(splits, first, dictionary, learned)
   var offers = List<Offer>()
   for reading in readings {
-    invariant every offer in offers { offer.reading.next <= splits.typed.size }
+    invariant every offer in offers { offer.reads(splits.typed, first) }
 
     for phrase in reading.branch.finished() { offers.push(Offer { reading, phrase }) }
   }
@@ -38,7 +48,13 @@ pub fn rank(splits: Splits, dictionary: Lexicon, learned: Lexicon) -> List<Candi
   }
 
   for offer in offers {
+    invariant every candidate in candidates { candidate.reads(splits.typed, first) }
+
     if listed.add(offer.phrase.text) { candidates.push(offer.candidate()) }
+  }
+
+  prove every candidate in candidates { candidate.reads(splits.typed, 0) } by {
+    reads_leading_apostrophes(candidate, splits.typed, first)
   }
 
   candidates
@@ -80,7 +96,7 @@ fn readings_at(
   learned: Lexicon,
 ) -> List<Reading> {
   require start <= splits.typed.size
-  claim every reading in result { reading.next <= splits.typed.size }
+  claim every reading in result { reading.reads(splits.typed, start) and start < reading.next }
 
   var pending: List<Reading> = [
     Reading { branch: dictionary.root(), is_learned: false, next: start },
@@ -91,19 +107,25 @@ fn readings_at(
   // exponential time.
   var found = List<Reading>(), seen = Set<(List<u8>, Bool, Size, Bool)>()
   while pending.pop() is some(reading) {
-    invariant every waiting in pending { waiting.next <= splits.typed.size }
+    invariant every waiting in pending { waiting.reads(splits.typed, start) }
+    invariant every done in found { done.reads(splits.typed, start) and start < done.next }
 
     place = (copy reading.branch.prefix, reading.is_learned, reading.next, reading.is_guess)
     if not seen.put(place) { continue }
     if splits.pieces.get(reading.next) is some(pieces) {
       for piece in pieces {
+        invariant every waiting in pending { waiting.reads(splits.typed, start) }
+
         for branch in follow(reading.branch, piece) {
+          invariant every waiting in pending { waiting.reads(splits.typed, start) }
+
+          proof reads_one_more_piece(reading, splits.typed, start, piece, branch)
           pending.push(reading.extended(piece, branch))
         }
       }
     }
 
-    if not reading.branch.finished().is_empty() { found.push(reading) }
+    if reading.next > start and not reading.branch.finished().is_empty() { found.push(reading) }
   }
 
   found
@@ -111,6 +133,9 @@ fn readings_at(
 
 fn follow(branch: Branch, piece: Piece) -> List<Branch> {
   from branch
+  claim every child in result {
+    piece.fit is not :stray and (piece.letters.has(' ') or child.is_child_of(branch, piece.letters))
+  }
 
   match piece.fit {
     :whole => if branch.child(piece.letters) is some(child) { [child] } else { [] }
@@ -148,13 +173,20 @@ data Step { start: Size, word: Candidate, log_likelihood: F64 }
 
 // Returns the likeliest row of words among those that reach furthest, unless that's a single word.
 fn best_sentence(splits: Splits, dictionary: Lexicon, learned: Lexicon) -> Candidate? {
-  claim if result is some(sentence) { sentence.covered <= splits.typed.size }
+  claim if result is some(sentence) {
+    sentence.reads(splits.typed, skip_apostrophes(splits.typed, 0))
+  }
 
   first = skip_apostrophes(splits.typed, 0)
   var best = Map<Int, Step>()
   for start in first..min(first + sentence_horizon, splits.typed.size) {
+    invariant leads_back(best, splits.typed, first, splits.typed.size)
+
     so_far = if start == first { 0.0 } else { best.get(start)?.log_likelihood else continue }
     for reading in readings_at(splits, start, dictionary, learned) {
+      invariant leads_back(best, splits.typed, first, splits.typed.size)
+      invariant start == first or best.has(start)
+
       phrase = reading.branch.finished().max_by(phrase => phrase.weight)
         else panic("a reading that was found spells a phrase")
 
@@ -169,14 +201,21 @@ fn best_sentence(splits: Splits, dictionary: Lexicon, learned: Lexicon) -> Candi
   }
 
   var words = List<Candidate>(), at = try best.keys().max()
+  spec end = at
   while best.swap_remove(at) is some(step) {
     decreases best.size
+    invariant leads_back(best, splits.typed, first, at) and (at == first or best.has(at))
+    invariant 0 <= at <= end <= splits.typed.size and row_stands_for(words, splits.typed[at..end])
+    invariant end == (words.last()?.covered else at) and (words.is_empty() or at < end)
 
+    proof row_reads_one_more_word(step.word, words, splits.typed, step.start, end)
     at = step.start
     words.insert(0, step.word)
   }
 
   if words.size < 2 { return none }
+  prove at == first
+  proof texts_join(words)
   Candidate {
     text: words.map(word => word.text).join(""),
     words: words.flat_map(word => word.words),

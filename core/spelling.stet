@@ -1,6 +1,12 @@
 // Says which letters may stand for which syllables. It's only for claims, and none of it runs.
 
-import ./phrases { is_syllable_from }
+import ./phrases { Phrase, is_syllable_from }
+
+// Whether the text is just these words, and the letters spell them.
+pub spec fn stands_for(text: [u8], words: [Phrase], letters: [u8]) -> Bool {
+  text == words.flat_map(word => word.text.bytes)
+    and spells(letters, words.flat_map(word => word.spelling.bytes))
+}
 
 // Whether the letters can be cut into one run for each syllable of the spelling, in order, with
 // nothing left over but apostrophes.
