@@ -193,6 +193,12 @@ export fn Engine.key(edit self, event: KeyEvent) -> Instructions {
   // **Undo.**
   claim selects_reversibly(old self, self, result)
 
+  // **Apostrophe.** What's shown and what's committed are spelled by the letters that were typed.
+  claim if result.show is some(view) { view.offers_only_readings_of(@composition.line.open) }
+  claim if result.commit != "" {
+    is_conversion_of(result.commit, (old @composition.line).typed())
+  }
+
   if @field is not :text { return Instructions { ..just_hide, pass_through: true } }
 
   is_release = event.stroke is :release
@@ -230,6 +236,12 @@ export fn Engine.click(edit self, number: Int) -> Instructions {
 
   // **Undo.**
   claim selects_reversibly(old self, self, result)
+
+  // **Apostrophe.** What's shown and what's committed are spelled by the letters that were typed.
+  claim if result.show is some(view) { view.offers_only_readings_of(@composition.line.open) }
+  claim if result.commit != "" {
+    is_conversion_of(result.commit, (old @composition.line).typed())
+  }
 
   if @field is not :text { return just_hide }
   commit = @run(:choose(number))
@@ -298,6 +310,15 @@ spec fn selects_reversibly(before: Engine, after: Engine, answer: Instructions) 
     after.composition.line.has_just_selected_from(before.composition.line)
       and answer.commit == ""
       and identical(after.vocabulary, before.vocabulary)
+  }
+}
+
+// Whether the text is some phrases that the first letters spell, and then all the other letters.
+spec fn is_conversion_of(text: [u8], typed: [Ascii]) -> Bool {
+  any done: Line {
+    done.typed() == typed
+      and done.is_spelled_as_typed()
+      and text == done.selected_bytes() + done.open
   }
 }
 

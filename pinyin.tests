@@ -164,6 +164,17 @@ test "a key that changes sides as it repeats isn't left stuck down" {
   expect desktop.send(:backspace, :release)
 }
 
+test "an apostrophe that's put in later breaks a syllable, even one that was learned" {
+  var desktop = Desktop.new()
+  desktop.write("xian1xian")
+  for _ in 0..2 { desktop.send(:left) }
+  desktop.write("'")
+  expect (try desktop.window).candidates == ["西安", "西", "洗", "喜"]
+
+  desktop.send(:backspace)
+  expect (try desktop.window).candidates[0] == "先"
+}
+
 test "a click chooses as a digit does" {
   var desktop = Desktop.new()
   desktop.write("fangan")

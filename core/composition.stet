@@ -2,14 +2,16 @@
 
 import ./line { Edit, Line }
 import ./menu { Menu, Move, PageSize }
-import ./ranking
+import ./ranking { Candidate }
 import ./syllables { Splits }
 import ./vocabulary { Vocabulary }
 
 // The menu is only ranked when the line changes. Showing and choosing both read it as it stands, so
 // nothing can reorder it between the two.
 pub type Composition { pub readonly line: Line, splits: Splits, menu: Menu }
-  claim every candidate in @menu.candidates { candidate.covered <= @line.open.size }
+  // **Apostrophe.** The candidates are for the letters as they are now, whatever has been edited.
+  claim every candidate in @menu.candidates { candidate.reads(@line.open, 0) }
+  claim @line.is_spelled_as_typed()
 
 pub type Command =
   | change(Edit)
@@ -46,11 +48,19 @@ pub spec fn View.highlighted_text(self) -> [u8] {
   if @candidates.get(@highlighted - 1) is some(text) { text.bytes } else { [] }
 }
 
+pub spec fn View.offers_only_readings_of(self, letters: [Ascii]) -> Bool {
+  every text in @candidates {
+    any candidate: Candidate { candidate.text == text and candidate.reads(letters, 0) }
+  }
+}
+
 pub fn Composition.new(
   take line: Line,
   vocabulary: Vocabulary,
   page_size: PageSize,
 ) -> Composition {
+  proved require line.is_spelled_as_typed()
+
   splits = vocabulary.syllabary.split(line.open)
   candidates = ranking.rank(splits, vocabulary.dictionary, vocabulary.learned)
   Composition { line, splits, menu: Menu.new(candidates, page_size) }
@@ -65,6 +75,10 @@ pub fn Composition.run(edit self, command: Command, vocabulary: Vocabulary) -> L
   claim if command is :change(change) { result is none and @line.is_edit_of(old @line, change) }
 
   claim if result is not none { @line.is_empty() }
+  claim if result is some(done) {
+    done.typed() == (old @line).typed() and done.is_spelled_as_typed()
+  }
+
   claim if (old self).chosen_by(command) is some(text) {
     match result {
       some(done) =>
@@ -146,6 +160,8 @@ pub fn Composition.view(self) -> View? {
       and view.candidates.size == @menu.page().size
       and every index, text in view.candidates { text == @menu.page()[index].text }
   }
+
+  claim if result is some(view) { view.offers_only_readings_of(@line.open) }
 
   if @line.is_empty() { return none }
 

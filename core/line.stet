@@ -2,6 +2,7 @@
 
 import ./phrases { Phrase }
 import ./ranking { Candidate }
+import ./spelling { stands_for }
 
 // A candidate that was chosen for the start of the open letters.
 pub data Selection {
@@ -37,6 +38,13 @@ pub spec fn Line.typed(self) -> [Ascii] {
 
 pub spec fn Line.selected_bytes(self) -> [u8] {
   @selections.flat_map(selection => selection.text.bytes)
+}
+
+// Whether each selection is spelled by the letters that it replaced.
+pub spec fn Line.is_spelled_as_typed(self) -> Bool {
+  every selection in @selections {
+    stands_for(selection.text, selection.words, selection.letters)
+  }
 }
 
 pub fn Line.selected_text(self) -> Text {

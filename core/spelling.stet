@@ -65,6 +65,15 @@ pub proof fn an_apostrophe_forces_a_break(before: [u8], after: [u8], spelling: [
   }
 }
 
+// **Apostrophe.** The case that users know: xi'an is never 先.
+pub proof fn xi_an_is_never_one_syllable() {
+  claim not spells("xi'an", "xian ")
+
+  prove every cut in 0..5 { not "xian "[..cut].has(' ') }
+
+  if spells("xi'an", "xian ") { an_apostrophe_forces_a_break("xi", "an", "xian ") }
+}
+
 pub spec fn has_break(before: [u8], after: [u8], spelling: [u8]) -> Bool {
   any cut in 0..=spelling.size {
     spells(before, spelling[..cut]) and spells(after, spelling[cut..])

@@ -75,6 +75,8 @@ pub spec fn is_unbroken(typed: [Ascii], start: Int, piece: Piece) -> Bool {
 }
 
 pub fn Syllabary.split(self, typed: [Ascii]) -> Splits {
+  claim result.typed == typed
+
   var pieces = List.filled(typed.size, List<Piece>())
 
   // For each position, the flaws in the best split of everything from there on.
