@@ -4,7 +4,7 @@
 pub module
 
 // A panic would end the daemon, and leave the whole desktop without a keyboard.
-must only panic explicitly
+must not panic
 
 import ./core/composition { Command, Composition }
 import ./core/keys { HiddenKeys }

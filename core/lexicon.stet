@@ -1,6 +1,6 @@
 // Finds phrases by their spelling, one syllable at a time.
 
-import ./phrases { Phrase, is_syllable_from }
+import ./phrases { Phrase, is_syllable_from, is_terminated }
 
 // The phrases are sorted by spelling, so the list serves as a trie and needs no index beside it.
 // Phrases that are spelled alike stay in the order in which they came.
@@ -18,6 +18,8 @@ pub fn Lexicon.new(take unsorted: List<Phrase>) -> Lexicon {
 
 // Adds 1 to a phrase's weight, or adds the phrase if it's new.
 pub fn Lexicon.count_use(edit self, text: Str, spelling: Str) {
+  require is_terminated(spelling)
+
   var at = @phrases.partition_point(phrase => phrase.spelling < spelling)
   @total_weight += 1.0
   while at < @phrases.size and @phrases[at].spelling == spelling {
@@ -71,6 +73,7 @@ pub fn Branch.child(self, syllable: Str) -> Branch? {
 // Returns a branch for each next syllable that begins with these letters.
 pub fn Branch.children(self, letters: Str) -> List<Branch> {
   from self
+  proved require not letters.is_empty()
   claim if not letters.has(' ') {
     every child in result { child.is_child_of(self, letters) }
   }
@@ -89,11 +92,11 @@ pub fn Branch.children(self, letters: Str) -> List<Branch> {
 // Returns the first phrase's branch, down to the syllable that begins at `offset` in its spelling.
 fn first_child(sorted: [Phrase], offset: Size) -> Branch? {
   proved require is_in_order(sorted)
+  proved require every phrase in sorted { offset < phrase.spelling.size }
   claim if result is some(child) { 1 <= child.phrases.size <= sorted.size }
 
   spelling = (try sorted.first()).spelling.bytes
-  rest = spelling.slice(offset, spelling.size) else panic("a branch's phrases have its prefix")
-  space = rest.find(' ') else panic("each syllable has a space after it")
+  space = spelling[offset..].find(' ') else panic("each syllable has a space after it")
   prefix = spelling[..offset + space + 1]
   others = leading_count(sorted[1..], phrase => phrase.spelling.bytes.starts_with(prefix))
   proof prefix_sorts_first(prefix, spelling)

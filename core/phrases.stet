@@ -9,6 +9,11 @@ pub data Phrase {
   spelling: Text,
   // How common the phrase is or, if it was learned, how often it was chosen.
   weight: Weight,
+} where is_terminated(spelling)
+
+// Whether a spelling's last syllable has its space.
+pub fn is_terminated(spelling: Str) -> Bool {
+  spelling.is_empty() or spelling[spelling.size - 1] == ' '
 }
 
 // Whether this is the spelling of a single syllable, and one that begins with these letters.
@@ -51,6 +56,8 @@ fn parse_line(line: Str) -> Phrase fails Fault {
 fn parse_weight(column: Str) -> Weight? { Weight.of(try column.trim().to_int()) }
 
 fn parse_spelling(pinyin: Str) -> Text? {
+  claim if result is some(parsed) { is_terminated(parsed) }
+
   var spelling = ""
   plain = pinyin.replace("ü", "v").lower_ascii()
   for syllable in plain.split_in(separators) {

@@ -97,6 +97,7 @@ fn readings_at(
 ) -> List<Reading> {
   require start <= splits.typed.size
   claim every reading in result { reading.reads(splits.typed, start) and start < reading.next }
+  claim every reading in result { not reading.branch.finished().is_empty() }
 
   var pending: List<Reading> = [
     Reading { branch: dictionary.root(), is_learned: false, next: start },
@@ -109,6 +110,7 @@ fn readings_at(
   while pending.pop() is some(reading) {
     invariant every waiting in pending { waiting.reads(splits.typed, start) }
     invariant every done in found { done.reads(splits.typed, start) and start < done.next }
+    invariant every done in found { not done.branch.finished().is_empty() }
 
     place = (copy reading.branch.prefix, reading.is_learned, reading.next, reading.is_guess)
     if not seen.put(place) { continue }

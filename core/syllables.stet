@@ -52,7 +52,7 @@ pub data Piece {
   end: Size,
   // Where the next piece starts, which is after any apostrophes.
   next: Size,
-} where letters.size <= max_syllable_size
+} where 1 <= letters.size <= max_syllable_size
 
 // The best splits of what was typed, as the pieces that start at each position, shortest first.
 pub type Splits { pub readonly typed: List<Ascii>, pub readonly pieces: List<List<Piece>> }
@@ -64,12 +64,13 @@ pub type Splits { pub readonly typed: List<Ascii>, pub readonly pieces: List<Lis
     every piece in options { is_unbroken(@typed, start, piece) }
   }
 
-// The piece covers only letters, and only apostrophes are skipped after it. Those are the letters
-// that are looked up, and they can't match more than one syllable of a spelling.
+// The piece covers only letters, and just the apostrophes after it are skipped. Those are the
+// letters that are looked up, and they can't match more than one syllable of a spelling.
 pub spec fn is_unbroken(typed: [Ascii], start: Int, piece: Piece) -> Bool {
   0 <= start < piece.end <= piece.next <= typed.size
     and (every at in start..piece.end { typed[at] != '\'' })
     and (every at in piece.end..piece.next { typed[at] == '\'' })
+    and typed.get(piece.next) != '\''
     and piece.letters.bytes == with_v(typed[start..piece.end])
     and (piece.fit is :stray or not piece.letters.has(' '))
 }
@@ -155,6 +156,8 @@ pub fn skip_apostrophes(typed: [Ascii], start: Size) -> Size {
 pub fn Splits.likely_ends(self, start: Size) -> List<Size> {
   var ends = List<Size>(), at = skip_apostrophes(@typed, start)
   while at < @typed.size {
+    invariant at >= @typed.size or @typed[at] != '\''
+
     piece = @pieces[at].max_by(piece => (not @is_vowel_at(piece.end), piece.end))
       else panic("a letter always starts a piece")
 
