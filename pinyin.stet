@@ -155,6 +155,9 @@ export fn Engine.key(edit self, event: KeyEvent) -> Instructions {
     is_typing and (not before.is_empty() or event.key is :character('a'..='z'))
   }
 
+  // Nor is a key that has no meaning here, such as Tab.
+  claim if is_typing and event.key is :other | :character(0..=0x1f | 0x7f) { result.pass_through }
+
   // A key that the application gets may finish the line, but doesn't edit it.
   claim if result.pass_through {
     (@composition.line == before and result.commit == "")

@@ -182,6 +182,22 @@ test "a click chooses as a digit does" {
   expect desktop.document == "反感" and desktop.window is none
 }
 
+test "pages are as long as the daemon asked, and the last one says so" {
+  page_size = each(1..=9)
+  var desktop = Desktop { engine: Engine.new(sample_dictionary, page_size) }
+  desktop.focus(:text)
+  desktop.write("shi'")
+
+  all = "是 时 事 十 市 使 式 试 石 师 诗 史".words().list()
+  pages = all.chunks(page_size).list()
+  for index, page in pages {
+    view = try desktop.window
+    expect view.candidates.join(" ") == page.join(" ")
+    expect view.has_previous_page == (index > 0) and view.has_next_page == (index < pages.size - 1)
+    desktop.send(:page_down)
+  }
+}
+
 test "a bad page size or dictionary is refused" {
   expect Engine.new(sample_dictionary, each(-1, 0, 10)) fails :page_size
   expect Engine.new("你\tni\n好", 5) fails :dictionary(BadLine { number: 2, .. })
@@ -190,6 +206,14 @@ test "a bad page size or dictionary is refused" {
 test "what's chosen most comes first" {
   expect written("shi3shi ") == "事事"
   expect written("shi3shi shi2shi ") == "事事是事"
+}
+
+test "punctuation teaches what it commits, even if letters are left" {
+  var desktop = Desktop.new()
+  desktop.write(each("shi", "shiv"))
+  desktop.send(:down)
+  desktop.write(",shi ")
+  expect desktop.document.ends_with(",时")
 }
 
 test "a name that was put together once is offered whole, even by its initials after a restart" {

@@ -5,6 +5,10 @@ test "a file may have a byte order mark, comments, blank lines and either kind o
   ]
 }
 
+test "spaces around a column are left out" {
+  expect parse(" 你 \t ni \t 5 ") == [Phrase { text: "你", spelling: "ni ", weight: 5 }]
+}
+
 test parse_spelling {
   "lü  se"  => some("lv se ")
   "ce lue"  => some("ce lve ")

@@ -120,3 +120,25 @@ test "a dictionary without weights still lets preferences shape a sentence" {
   expect ranked("tahao", "", dictionary)[0].text == "他好"
   expect ranked("tahao", "她\tta\t1", dictionary)[0].text == "她好"
 }
+
+fn listed(typed: Str, dictionary: Str) -> Text {
+  ranked(typed, "", dictionary).map(candidate => candidate.text).join(" ")
+}
+
+test "a sentence gives way to a rare phrase that covers as much, unless that's a guess" {
+  dictionary = "你\tni\t100\n号\thao\t100\n哈\tha\t100\n你好\tni hao"
+  expect listed("nihao", dictionary) == "你好 你"
+  expect listed("niha", dictionary) == "你哈 你好 你"
+}
+
+test "a sentence and a phrase with the same text are listed once" {
+  expect listed("niha", "你\tni\t100\n好\thao\t100\n你好\tni hao\n哈哈\tha ha") == "你好 你"
+}
+
+test "a guess at the first syllable comes after an exact spelling" {
+  expect listed("ahao", "爱好\tai hao\t100\n阿浩\ta hao") == "阿浩 爱好"
+}
+
+test "one choice of a rare word doesn't take over a sentence" {
+  expect best("woshiren", "诗\tshi\t1") == "我是人"
+}
