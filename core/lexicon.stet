@@ -54,7 +54,6 @@ pub fn Branch.finished(self) -> [Phrase] {
   count = leading_count(@phrases, phrase => phrase.spelling.size == @prefix.size)
   prove every at in 0..count { @phrases[at].spelling.bytes == @prefix } by {
     prove @phrases[count - 1].spelling.bytes == @prefix
-    prove not @prefix.less(@phrases[at].spelling.bytes)
     prefix_sorts_first(@prefix, @phrases[at].spelling)
   }
 
@@ -135,22 +134,13 @@ fn leading_count(sorted: [Phrase], belongs: fn(Phrase) -> Bool) -> Size {
 proof fn prefix_sorts_first(prefix: [u8], longer: [u8]) {
   require prefix.is_prefix_of(longer)
   claim not longer.less(prefix)
-
-  less_past(longer, prefix, prefix.size)
 }
 
-// Whatever sorts between a prefix and something that has it has that prefix too.
-proof fn between_has_prefix(prefix: [u8], between: [u8], last: [u8]) {
-  require not between.less(prefix), not last.less(between), prefix.is_prefix_of(last)
-  claim prefix.is_prefix_of(between)
-}
-
+// Whatever sorts between a prefix and a spelling that has it has that prefix too.
 proof fn run_has_prefix(run: [Phrase], prefix: [u8]) {
   require is_in_order(run)
   require run.is_empty()
     or (not run[0].spelling.bytes.less(prefix)
       and run[run.size - 1].spelling.bytes.starts_with(prefix))
-  claim every phrase in run { phrase.spelling.bytes.starts_with(prefix) } by {
-    between_has_prefix(prefix, phrase.spelling, run[run.size - 1].spelling)
-  }
+  claim every phrase in run { phrase.spelling.bytes.starts_with(prefix) }
 }

@@ -4,7 +4,7 @@ part proofs/ranking
 
 import ./lexicon { Branch, Lexicon }
 import ./phrases { Phrase }
-import ./spelling { add_apostrophes, add_syllable, add_word, spells, stands_for }
+import ./spelling { add_word, spells, stands_for }
 import ./syllables { Piece, Splits, is_unbroken, skip_apostrophes }
 
 pub data Candidate {
@@ -116,11 +116,7 @@ fn readings_at(
     if not seen.put(place) { continue }
     if splits.pieces.get(reading.next) is some(pieces) {
       for piece in pieces {
-        invariant every waiting in pending { waiting.reads(splits.typed, start) }
-
         for branch in follow(reading.branch, piece) {
-          invariant every waiting in pending { waiting.reads(splits.typed, start) }
-
           proof reads_one_more_piece(reading, splits.typed, start, piece, branch)
           pending.push(reading.extended(piece, branch))
         }

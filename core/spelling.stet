@@ -22,10 +22,12 @@ pub spec fn spells(letters: [u8], spelling: [u8]) -> Bool {
   }
 }
 
+// A run of letters may be just the start of its syllable, as an initial is.
 pub spec fn spells_one(run: [u8], syllable: [u8]) -> Bool {
   not run.is_empty() and not run.has('\'') and is_syllable_from(with_v(run), syllable)
 }
 
+// The rule that `standard_form` has to follow.
 pub spec fn with_v(run: [u8]) -> [u8] {
   if run == "lue" { "lve" } else if run == "nue" { "nve" } else { run }
 }
@@ -37,13 +39,12 @@ pub proof fn an_apostrophe_forces_a_break(before: [u8], after: [u8], spelling: [
   claim has_break(before, after, spelling)
   decreases after.size
 
+  if after.is_empty() { return }
+
+  // Take off the last apostrophe or syllable. A syllable has no apostrophe, so it's all in `after`.
   letters = before + ['\''] + after
-  if after.is_empty() {
-    prove letters[..letters.size - 1] == before
-    name_the_break(before, after, spelling, spelling.size)
-  } else if after[after.size - 1] == '\'' {
+  if after[after.size - 1] == '\'' {
     shorter = after[..after.size - 1]
-    prove letters[..letters.size - 1] == before + ['\''] + shorter
     an_apostrophe_forces_a_break(before, shorter, spelling)
   } else {
     prove every start in 0..letters.size {
@@ -54,35 +55,20 @@ pub proof fn an_apostrophe_forces_a_break(before: [u8], after: [u8], spelling: [
         }
       }
     } by {
-      prove if start <= before.size { letters[start..][before.size - start] == '\'' }
-      prove start > before.size
       spec shorter = after[..start - before.size - 1]
-      prove letters[..start] == before + ['\''] + shorter
       an_apostrophe_forces_a_break(before, shorter, spelling[..cut])
       keep_the_break(before, shorter, spelling[..cut], letters[start..], spelling[cut..])
-      prove shorter + letters[start..] == after and spelling[..cut] + spelling[cut..] == spelling
     }
   }
 }
 
 // **Apostrophe.** The case that users know: xi'an is never 先.
-pub proof fn xi_an_is_never_one_syllable() {
-  claim not spells("xi'an", "xian ")
-
-  prove every cut in 0..5 { not "xian "[..cut].has(' ') }
-
-  if spells("xi'an", "xian ") { an_apostrophe_forces_a_break("xi", "an", "xian ") }
-}
+pub proof fn xi_an_is_never_one_syllable() { claim not spells("xi'an", "xian ") }
 
 pub spec fn has_break(before: [u8], after: [u8], spelling: [u8]) -> Bool {
   any cut in 0..=spelling.size {
     spells(before, spelling[..cut]) and spells(after, spelling[cut..])
   }
-}
-
-proof fn name_the_break(before: [u8], after: [u8], spelling: [u8], cut: Int) {
-  require 0 <= cut <= spelling.size, spells(before, spelling[..cut]), spells(after, spelling[cut..])
-  claim has_break(before, after, spelling)
 }
 
 proof fn keep_the_break(before: [u8], after: [u8], spelling: [u8], run: [u8], syllable: [u8]) {
@@ -96,12 +82,10 @@ proof fn keep_the_break(before: [u8], after: [u8], spelling: [u8], run: [u8], sy
     }
   } by {
     add_syllable(after, spelling[cut..], run, syllable)
-    prove longer[..cut] == spelling[..cut] and longer[cut..] == spelling[cut..] + syllable
-    name_the_break(before, after + run, longer, cut)
   }
 }
 
-pub proof fn add_syllable(letters: [u8], spelling: [u8], run: [u8], syllable: [u8]) {
+proof fn add_syllable(letters: [u8], spelling: [u8], run: [u8], syllable: [u8]) {
   require spells(letters, spelling), spells_one(run, syllable)
   claim spells(letters + run, spelling + syllable)
 
@@ -110,15 +94,7 @@ pub proof fn add_syllable(letters: [u8], spelling: [u8], run: [u8], syllable: [u
     and (spelling + syllable)[spelling.size..] == syllable
 }
 
-pub proof fn add_apostrophes(letters: [u8], spelling: [u8], apostrophes: [u8]) {
-  require spells(letters, spelling), every c in apostrophes { c == '\'' }
-  claim spells(letters + apostrophes, spelling)
-
-  if not apostrophes.is_empty() {
-    add_apostrophes(letters, spelling, apostrophes[..apostrophes.size - 1])
-  }
-}
-
+// Two words in a row are spelled by their letters in a row.
 pub proof fn add_word(letters: [u8], spelling: [u8], more: [u8], word: [u8]) {
   require spells(letters, spelling), spells(more, word)
   claim spells(letters + more, spelling + word)
@@ -137,8 +113,6 @@ pub proof fn add_word(letters: [u8], spelling: [u8], more: [u8], word: [u8]) {
     } by {
       add_word(letters, spelling, more[..start], word[..cut])
       add_syllable(letters + more[..start], spelling + word[..cut], more[start..], word[cut..])
-      prove letters + more[..start] + more[start..] == letters + more
-      prove spelling + word[..cut] + word[cut..] == spelling + word
     }
   }
 }

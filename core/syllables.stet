@@ -13,19 +13,13 @@ pub fn Syllabary.new(dictionary: [Phrase]) -> Syllabary {
   for phrase in dictionary {
     invariant every known in syllables { not known.has(' ') }
 
-    for syllable in phrase.spelling.words() {
-      invariant every known in syllables { not known.has(' ') }
-
-      syllables.add(syllable)
-    }
+    for syllable in phrase.spelling.words() { syllables.add(syllable) }
   }
 
   for syllable in syllables {
     invariant every known, _ in is_whole { not known.has(' ') }
 
     for size in 1..=syllable.size {
-      invariant every known, _ in is_whole { not known.has(' ') }
-
       start = syllable.first_bytes(size)
       is_whole[start] = syllables.has(start)
     }
@@ -156,8 +150,6 @@ pub fn skip_apostrophes(typed: [Ascii], start: Size) -> Size {
 pub fn Splits.likely_ends(self, start: Size) -> List<Size> {
   var ends = List<Size>(), at = skip_apostrophes(@typed, start)
   while at < @typed.size {
-    invariant at >= @typed.size or @typed[at] != '\''
-
     piece = @pieces[at].max_by(piece => (not @is_vowel_at(piece.end), piece.end))
       else panic("a letter always starts a piece")
 

@@ -29,14 +29,12 @@ proof fn reads_leading_apostrophes(candidate: Candidate, typed: [Ascii], first: 
   require candidate.reads(typed, first), every at in 0..first { typed[at] == '\'' }
   claim candidate.reads(typed, 0)
 
-  add_apostrophes([], [], typed[..first])
   add_word(
     typed[..first],
     [],
     typed[first..candidate.covered],
     candidate.words.flat_map(word => word.spelling.bytes),
   )
-  prove typed[..first] + typed[first..candidate.covered] == typed[0..candidate.covered]
 }
 
 proof fn reads_one_more_piece(
@@ -49,18 +47,6 @@ proof fn reads_one_more_piece(
   require reading.reads(typed, start), is_unbroken(typed, reading.next, piece)
   require child.is_child_of(reading.branch, piece.letters)
   claim spells(typed[start..piece.next], child.prefix)
-
-  prefix = reading.branch.prefix
-  add_syllable(
-    typed[start..reading.next],
-    prefix,
-    typed[reading.next..piece.end],
-    child.prefix[prefix.size..],
-  )
-  prove typed[start..reading.next] + typed[reading.next..piece.end] == typed[start..piece.end]
-  prove prefix + child.prefix[prefix.size..] == child.prefix
-  add_apostrophes(typed[start..piece.end], child.prefix, typed[piece.end..piece.next])
-  prove typed[start..piece.end] + typed[piece.end..piece.next] == typed[start..piece.next]
 }
 
 proof fn row_reads_one_more_word(
@@ -80,7 +66,6 @@ proof fn row_reads_one_more_word(
     typed[first.covered..end],
     row.flat_map(word => word.words).flat_map(word => word.spelling.bytes),
   )
-  prove typed[start..first.covered] + typed[first.covered..end] == typed[start..end]
 }
 
 proof fn texts_join(row: [Candidate]) {
