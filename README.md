@@ -64,15 +64,17 @@ A letter from a to z starts a line. With no line, every other key belongs to the
 
 ## What's proved
 
-- **Keys.** Each event gets one answer, which either consumes it or passes it through. In a text field, a letter goes into the line once and is consumed. No other press is consumed unless there's a line, and a shortcut's never is. A key that passes through either leaves the line alone or ends it, and a commit always empties it. A release is consumed only if its press and all its repeats were.
-- **Undo.** Backspace straight after a partial selection restores exactly the letters and selections from before it, and neither step commits or teaches anything.
-- **Apostrophes.** In no split does a syllable reach across an apostrophe. That candidates follow those splits is only tested.
-- **Candidates.** A digit, Space or a click takes the very text that the engine last showed at that number, and loading preferences doesn't reorder that page.
-- **Passwords.** Once the daemon has reported a password field, every key passes through and nothing is shown. No key or click there changes the engine at all.
-- **Crashes.** No index or sum in the library's own code can go out of range. Five assumptions about its data, such as that each syllable of a stored spelling ends in a space, are checked at run time. So are the enum values that C passes in. A failed check, or running out of memory, aborts the process unless the call is inside `pinyin_TRY`.
+- **Keys.** Each event gets one answer, which either consumes it or passes it through. In a text field, a letter goes into the line once and is consumed, and each editing key makes its own edit once. No other press is consumed unless there's a line, and a shortcut's never is. Punctuation or a capital is the only key that both acts and passes through. A commit accounts for every letter in the line, and empties it. A release never edits, commits or teaches anything, and it's consumed only if its press and all its repeats were.
+- **Undo.** Backspace straight after a partial selection restores exactly the letters and selections from before it, and neither step commits or teaches anything. After any edits, it undoes just when the cursor is right after the selected text, or is at the end of a line that has no letter added since. It then gives back that selection's letters as they were typed. Straight after a letter, it erases only that letter. The line that's shown has the selected text and the open letters, and nothing else but spaces.
+- **Apostrophes.** Every candidate that's shown or committed, whether it's a phrase or a sentence, is spelled by the letters that it stands for, with a break between syllables at each apostrophe. So `xi'an` is never read as 先. That goes by the pinyin that the candidate's phrases carry. That this is the pinyin which the file gave, or which was learned, is only tested.
+- **Candidates.** A digit or a click takes the very text that the engine last showed at that number, and Space takes the highlighted one. Punctuation commits the highlighted one and the letters after it, and Enter commits the line as it stands. A number with no candidate does nothing, and loading preferences doesn't reorder the page.
+- **Passwords.** Once the daemon has reported a password field, every key passes through and nothing is shown. No key or click there changes the engine at all, and only `focus` leaves it.
+- **Crashes.** No key and no file can make the library panic. It can still run out of memory, and the enum values that C passes in are checked at run time. Either failure aborts the process unless the call is inside `pinyin_TRY`. That each call ends, and how soon, is only tested.
+
+`pinyin.h` lists the two password claims on `Engine` as "stated in the Stet source, and not proved". That label is wrong: Stet's header gives it to an `every method` claim even when it's proved. `stet prove --list-claims` shows that both are proved for each method, and a method that breaks one can't be released. The header lists the same rules as proved under `focus`, `key`, `click` and `load_learned`.
 
 ## What's only tested
 
-Which splits are best, the ranking, learning, dictionary files, paging and cursor keys, what Enter and punctuation commit, how the line is drawn, and the C interface. tests/sessions.tests checks the rules over generated sessions, and test/hosts.sh runs the C callers.
+That a phrase is offered at all, which splits are best, the ranking, learning, dictionary files, where paging moves the highlight, where the line's spaces and cursor are drawn, and the C interface. tests/sessions.tests checks the rules over generated sessions, core/line.tests compares editing with a plain model, and test/hosts.sh runs the C callers.
 
 hosts/c/load.c tries a generated dictionary of 500,000 phrases. That takes about 0.2 s and 100 MB to load, and a key then takes about 0.1 ms. The worst case found, a long line of nothing but initials, takes about 20 ms a key. The ranking hasn't been tuned on a real dictionary.
