@@ -63,6 +63,12 @@ test written {
   "1 + 2 = 3 - 'A'" => "1 + 2 = 3 - 'A'"
 }
 
+test "a line that's too long for one sentence is converted as a shorter one would be" {
+  opening = "jintiantianqihenhaowohenxiangqubeijingtiananmenchifan"
+  expect written("womenxianzaijian ") == "我们现在见"
+  expect written("{opening}womenxianzaijian  ") == written("{opening} ") + "我们现在见"
+}
+
 fn punctuated(typed: Str, pressed: [Key]) -> Text {
   var desktop = Desktop.new()
   desktop.write(typed)
