@@ -80,9 +80,11 @@ fn Typed.letters(self) -> Str {
 // A word's text is its own syllables, so that a test can see how a candidate read the letters.
 fn text_of(word: Word) -> Text { word.map(syllable => "{syllable.name}.").join("") }
 
-fn dictionary_of(words: [Word]) -> Text {
-  words.map(word => "{text_of(word)}\t{text_of(word).replace(".", " ")}\n").join("")
+fn entry(word: Word, weight: Int) -> Text {
+  "{text_of(word)}\t{text_of(word).replace(".", " ")}\t{weight}\n"
 }
+
+fn dictionary_of(words: [Word]) -> Text { words.map(word => entry(word, 0)).join("") }
 
 test "a candidate's syllables match the letters, and none spans an apostrophe" (
   words: List<Word>,
@@ -112,6 +114,28 @@ test "each phrase is offered when it's typed in full" (words: List<Word>, has_ap
     expect candidates.any(
       candidate => candidate.text == text_of(word) and candidate.covered == typed.size
     )
+  }
+}
+
+// Rounding may settle a tie either way. So no syllable is typed twice, and no two weights are
+// equal.
+type Ending = Set<Syllable> where 1 <= it.size <= 4
+
+test "a sentence's words don't depend on how far along the line they are" (
+  words: List<(Word, u8)>,
+  ending: Ending,
+) {
+  // Single syllables are common, so a longer word is often the worse reading.
+  var dictionary = "de.\tde\n"
+  for index, syllable in Syllable.all { dictionary.add(entry([syllable], 1_000_000 + index)) }
+  for index, (word, weight) in words { dictionary.add(entry(word, 1000 * Int(weight) + index)) }
+
+  letters = ending.map(syllable => syllable.name).join("")
+  early = ranked("de" + letters, "", dictionary)[0].text.replace("de.", "")
+  for count in 24..32 {
+    late = ranked("de".repeat(count) + letters, "", dictionary)[0]
+    expect early.starts_with(late.text.replace("de.", ""))
+    expect late.covered >= min(64, 2 * count + letters.size)
   }
 }
 
