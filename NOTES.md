@@ -17,7 +17,7 @@
 - The syllables are those that the dictionary uses. One of over six letters is refused, as no pinyin is that long. `lue` and `nue` are the same as `lve` and `nve`.
 - Letters are read as initials or unfinished syllables only as far as no split into whole syllables does better. So `xian` is never xia'n.
 - Candidates that cover more letters come first. Then come exact spellings before guesses (`xi` for xiang), then what was chosen most often, and then dictionary weight. Each text is listed once.
-- A sentence leads the list only if no single phrase covers as much without a guess. It reaches about 64 letters, and the rest of a longer line is offered once it's selected.
+- A sentence leads the list only if no single phrase covers as much without a guess. It reaches about 64 letters, and its last words are chosen to suit the letters that follow. The rest of a longer line is offered once it's selected.
 - The line is drawn split as the highlighted candidate reads it. Candidates don't depend on the cursor.
 - A digit with no candidate, including 0, is consumed and does nothing. Space with no candidates commits the line as it stands.
 - Backspace at the end of the line erases letters added since the last selection before it undoes that. So it goes on erasing while any of them is left, even one that was put in the middle. Right after the selected text, it always undoes.

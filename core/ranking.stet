@@ -39,10 +39,8 @@ pub fn rank(splits: Splits, dictionary: Lexicon, learned: Lexicon) -> List<Candi
   offers.sort_by(offer => offer.order())
 
   var candidates = List<Candidate>(), listed = Set<Text>()
-
-  // A sentence is only the engine's opinion, so it gives way to a phrase that covers as much.
   if best_sentence(splits, dictionary, learned) is some(sentence)
-      and readings.all(reading => reading.is_guess or reading.next < sentence.covered) {
+      and not readings.any(reading => reading.outranks(sentence)) {
     listed.add(sentence.text)
     candidates.push(sentence)
   }
@@ -68,6 +66,12 @@ data Reading {
   ends: List<Size> = [],
   // Whether a whole syllable was read as the start of a longer one.
   is_guess: Bool = false,
+}
+
+// A sentence is only the engine's opinion, so it gives way to a phrase that covers more, or that
+// covers as much without a guess.
+fn Reading.outranks(self, sentence: Candidate) -> Bool {
+  @next > sentence.covered or (@next == sentence.covered and not @is_guess)
 }
 
 data Offer { reading: read Reading, phrase: read Phrase }
@@ -159,6 +163,10 @@ fn Reading.extended(self, piece: Piece, branch: Branch) -> Reading {
 // that sentence is selected. Otherwise each repeat of a stuck key would search more than the last.
 const sentence_horizon = 64
 
+// The search goes on for this many more letters, and the words that start there are left out. Its
+// last word is whichever reaches furthest, however unlikely, so that one mustn't be offered.
+const lookahead = 16
+
 // How likely a guess is, beside the same phrase typed in full.
 const guess_likelihood = 0.02
 
@@ -176,8 +184,9 @@ fn best_sentence(splits: Splits, dictionary: Lexicon, learned: Lexicon) -> Candi
   }
 
   first = skip_apostrophes(splits.typed, 0)
+  horizon = first + sentence_horizon
   var best = Map<Int, Step>()
-  for start in first..min(first + sentence_horizon, splits.typed.size) {
+  for start in first..min(horizon + lookahead, splits.typed.size) {
     invariant leads_back(best, splits.typed, first, splits.typed.size)
 
     so_far = if start == first { 0.0 } else { best.get(start)?.log_likelihood else continue }
@@ -198,7 +207,15 @@ fn best_sentence(splits: Splits, dictionary: Lexicon, learned: Lexicon) -> Candi
     }
   }
 
-  var words = List<Candidate>(), at = try best.keys().max()
+  var at = try best.keys().max()
+  while best.get(at) is some(step) and step.start >= horizon {
+    decreases at
+    invariant best.has(at)
+
+    at = step.start
+  }
+
+  var words = List<Candidate>()
   spec end = at
   while best.swap_remove(at) is some(step) {
     decreases best.size

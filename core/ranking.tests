@@ -64,6 +64,11 @@ test "a very long line is offered a sentence at a time" {
   expect best("wo".repeat(500), "") == "我".repeat(32)
 }
 
+test "a guessed phrase comes first if it reaches further than a sentence may" {
+  dictionary = "我\two\t999999\n哈\tha\t9999\n长\t{"wo ".repeat(32)}hao"
+  expect ranked("wo".repeat(32) + "ha", "", dictionary)[0].text == "长"
+}
+
 // With these, most runs of letters can be split in several ways.
 type Syllable = a | an | na | nan | xi | xia | xian
 type Typed = whole(Syllable) | initial(Syllable) | apostrophe
