@@ -55,6 +55,7 @@ test written {
   "nihao  1"        => "你好 1"
   "nihao,shijie!"   => "你好,世界!"
   "nihao，"         => "你好，"
+  "celu,"           => "策略,"
   "woaiC"           => "我爱C"
   "xi'an1"          => "西安"
   "nihao32"         => "尼号"
