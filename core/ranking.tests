@@ -122,6 +122,20 @@ test "each phrase is offered when it's typed in full" (words: List<Word>, has_ap
   }
 }
 
+test "a syllable is offered from its first letter on, however it's spelled" {
+  spellings =
+    each("lue lve lüe", "nue nve nüe", "lv lü", "nv nü", "xue", "luo", "zhuang").words().list()
+  rivals = each("", "路\tlu\n怒\tnu\n")
+  for in_file in spellings {
+    for typed in spellings.filter(form => form.is_ascii()) {
+      for size in 1..=typed.size {
+        candidates = ranked(typed[..size], "", "{rivals}字\t{in_file}")
+        expect candidates.any(candidate => candidate.text == "字" and candidate.covered == size)
+      }
+    }
+  }
+}
+
 // Rounding may settle a tie either way. So no syllable is typed twice, and no two weights are
 // equal.
 type Ending = Set<Syllable> where 1 <= it.size <= 4
