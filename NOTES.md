@@ -14,7 +14,7 @@
 6. **No crash.** No key and no dictionary file takes the daemon down.
 
 ## Other rules
-- The syllables are those that the dictionary uses. One of over six letters is refused, as no pinyin is that long. `lue` and `nue` are the same as `lve` and `nve`.
+- The syllables are those that the dictionary uses. One of over six letters is refused, as no pinyin is that long. `lue` and `nue` are the same as `lve` and `nve`, so `lu` and `nu` begin them too.
 - Letters are read as initials or unfinished syllables only as far as no split into whole syllables does better. So `xian` is never xia'n.
 - Candidates that cover more letters come first. Then come exact spellings before guesses (`xi` for xiang), then what was chosen most often, and then dictionary weight. Each text is listed once.
 - A sentence leads the list only if no single phrase covers as much without a guess. It reaches about 64 letters, and its last words are chosen to suit the letters that follow. The rest of a longer line is offered once it's selected.

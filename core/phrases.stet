@@ -16,9 +16,13 @@ pub fn is_terminated(spelling: Str) -> Bool {
   spelling.is_empty() or spelling[spelling.size - 1] == ' '
 }
 
-// Whether this is the spelling of a single syllable, and one that begins with these letters.
+// Whether this is the spelling of a single syllable, and one that begins with these letters. It may
+// be typed with a u, if it's lüe or nüe.
 pub spec fn is_syllable_from(letters: [u8], spelling: [u8]) -> Bool {
-  letters.is_prefix_of(spelling) and spelling.find(' ') == spelling.size - 1
+  (letters.is_prefix_of(spelling)
+      or (letters == "lu" and spelling.starts_with("lve"))
+      or (letters == "nu" and spelling.starts_with("nve")))
+    and spelling.find(' ') == spelling.size - 1
 }
 
 pub type Fault = not_utf8 | wrong_columns | bad_pinyin | bad_weight
@@ -78,6 +82,15 @@ pub fn standard_form(syllable: Str) -> Str {
     "lue" => "lve"
     "nue" => "nve"
     else => syllable
+  }
+}
+
+// Returns the syllable that these letters begin as it's typed, but not in its standard form.
+pub fn respelled_completion(letters: Str) -> Str? {
+  match letters {
+    "lu" => "lve"
+    "nu" => "nve"
+    else => none
   }
 }
 

@@ -3,7 +3,7 @@
 part proofs/ranking
 
 import ./lexicon { Branch, Lexicon }
-import ./phrases { Phrase }
+import ./phrases { Phrase, respelled_completion }
 import ./spelling { add_word, spells, stands_for }
 import ./syllables { Piece, Splits, is_unbroken, skip_apostrophes }
 
@@ -141,7 +141,15 @@ fn follow(branch: Branch, piece: Piece) -> List<Branch> {
 
   match piece.fit {
     :whole => if branch.child(piece.letters) is some(child) { [child] } else { [] }
-    :whole_or_longer | :shortened => branch.children(piece.letters)
+    :whole_or_longer | :shortened => {
+      var children = branch.children(piece.letters)
+      if respelled_completion(piece.letters) is some(syllable)
+          and branch.child(syllable) is some(child) {
+        children.push(child)
+      }
+
+      children
+    }
     :stray => []
   }
 }

@@ -21,6 +21,7 @@ test first_four {
   "xi'an", ""                           => "西安 西 洗 喜"
   "fan'gan", ""                         => "反感 饭 反"
   "celue", ""                           => "策略 策"
+  "celu", ""                            => "策略 策"
   "zg", ""                              => "中国 这个 在 这"
   "zhrmghg", ""                         => "中华人民共和国 这 中 种"
   "xi", ""                              => "西 洗 喜 想"
@@ -180,6 +181,12 @@ test "a sentence and a phrase with the same text are listed once" {
 
 test "a guess at the first syllable comes after an exact spelling" {
   expect listed("ahao", "爱好\tai hao\t100\n阿浩\ta hao") == "阿浩 爱好"
+}
+
+test "lu is a guess at lüe, but isn't lü" {
+  dictionary = "略\tlue\t100\n绿\tlv\t100\n路\tlu"
+  expect listed("lu", dictionary) == "路 略"
+  expect listed("lu'", dictionary) == "路"
 }
 
 test "one choice of a rare word doesn't take over a sentence" {

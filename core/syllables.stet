@@ -1,7 +1,7 @@
 // Splits a run of letters into syllables. Where several splits are equally good, as with fang'an
 // and fan'gan, all of them are kept, and the ranking of phrases decides.
 
-import ./phrases { Phrase, max_syllable_size, standard_form }
+import ./phrases { Phrase, max_syllable_size, respelled_completion, standard_form }
 import ./spelling { with_v }
 
 // The syllables that a dictionary uses. Each start of one maps to whether it's a syllable itself.
@@ -113,17 +113,21 @@ fn Syllabary.pieces_at(self, typed: [Ascii], start: Size) -> List<Piece> {
 // An initial may stand for a syllable anywhere. Any more of one is taken as unfinished only where
 // the letters stop, or else "nihao" would match every phrase from nian'hao to niu'hao.
 fn Syllabary.fit(self, letters: Str, following: Ascii?) -> Fit {
-  is_whole = @is_whole.get(letters) else return :stray
+  if not @begins_a_syllable(letters) { return :stray }
 
   // A dictionary may have "n" or "m" as a syllable, but they're nearly always typed as initials.
   if not has_vowel(letters) { return :shortened }
 
   may_be_longer = letters.size == 1 or following is none
-  if is_whole {
+  if @is_whole.get(letters) == true {
     return if may_be_longer { :whole_or_longer } else { :whole }
   }
 
   if may_be_longer or following == '\'' { :shortened } else { :stray }
+}
+
+fn Syllabary.begins_a_syllable(self, letters: Str) -> Bool {
+  @is_whole.has(letters) or (respelled_completion(letters) is some(whole) and @is_whole.has(whole))
 }
 
 // An initial counts for each of its letters, so that "sh" is as good as s'h, for Shanghai.
