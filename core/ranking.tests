@@ -137,9 +137,7 @@ test "a syllable is offered from its first letter on, however it's spelled" {
   }
 }
 
-// Rounding may settle a tie either way. So no syllable is typed twice, and no two weights are
-// equal.
-type Ending = Set<Syllable> where 1 <= it.size <= 4
+type Ending = List<Syllable> where 1 <= it.size <= 4
 
 test "a sentence's words don't depend on how far along the line they are" (
   words: List<(Word, u8)>,
@@ -147,8 +145,8 @@ test "a sentence's words don't depend on how far along the line they are" (
 ) {
   // Single syllables are common, so a longer word is often the worse reading.
   var dictionary = "de.\tde\n"
-  for index, syllable in Syllable.all { dictionary.add(entry([syllable], 1_000_000 + index)) }
-  for index, (word, weight) in words { dictionary.add(entry(word, 1000 * Int(weight) + index)) }
+  for syllable in Syllable.all { dictionary.add(entry([syllable], 1000)) }
+  for (word, weight) in words { dictionary.add(entry(word, weight)) }
 
   letters = ending.map(syllable => syllable.name).join("")
   early = ranked("de" + letters, "", dictionary)[0].text.replace("de.", "")
@@ -157,6 +155,13 @@ test "a sentence's words don't depend on how far along the line they are" (
     expect early.starts_with(late.text.replace("de.", ""))
     expect late.covered >= min(64, 2 * count + letters.size)
   }
+}
+
+test "two equally likely sentences are settled the same way all along the line" {
+  dictionary = "的\tde\n吗\tma\t9\n妈妈\tma ma\t20"
+  count = each(1..30)
+  expect ranked("de".repeat(count) + "mamama", "", dictionary)[0].text
+    == "的".repeat(count) + "吗妈妈"
 }
 
 test "a dictionary without weights still lets preferences shape a sentence" {
