@@ -206,7 +206,7 @@ fn best_sentence(splits: Splits, dictionary: Lexicon, learned: Lexicon) -> Candi
         else panic("a reading that was found spells a phrase")
 
       offer = Offer { reading, phrase }
-      log_likelihood = so_far + offer.likelihood(dictionary, learned).ln()
+      log_likelihood = so_far + whole_log(offer.likelihood(dictionary, learned))
       if best.get(reading.next) is some(rival) and rival.log_likelihood >= log_likelihood {
         continue
       }
@@ -246,6 +246,9 @@ fn best_sentence(splits: Splits, dictionary: Lexicon, learned: Lexicon) -> Candi
     covered: words[words.size - 1].covered,
   }
 }
+
+// The logarithm in millionths. Whole numbers add up exactly, so a tie stays one in any order.
+fn whole_log(likelihood: F64) -> F64 { (likelihood.ln() * 1e6).round() }
 
 // Each phrase counts for 1 more than its weight, so that one with no weight has a chance.
 fn Offer.likelihood(self, dictionary: Lexicon, learned: Lexicon) -> F64 {
