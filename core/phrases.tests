@@ -5,6 +5,10 @@ test "a file may have a byte order mark, comments, blank lines and either kind o
   ]
 }
 
+test "the byte order mark of a file that was joined on isn't part of its first phrase" {
+  expect parse("你\tni\n\u{feff}好\thao\n")[1].text == "好"
+}
+
 test "spaces around a column are left out" {
   expect parse(" 你 \t ni \t 5 ") == [Phrase { text: "你", spelling: "ni ", weight: 5 }]
 }
