@@ -39,3 +39,21 @@ test "whatever was read is written so that it reads back" (text: Text, weight: W
   phrases = parse("\n{text}\tni'hao\t{weight}") catch _ { return }
   expect parse(format(phrases)) == phrases
 }
+
+table Row  | line: Str {
+  phrase   | "你\tni\t5\n"
+  indented | " 好\thao\r\n"
+  comment  | "# 好\thao\n"
+  blank    | "\n"
+}
+
+data SampleFile { has_mark: Bool, rows: List<Row> }
+
+fn SampleFile.contents(self) -> Text {
+  (if @has_mark { "\u{feff}" } else { "" }) + @rows.map(row => row.line).join("")
+}
+
+test "files that are joined have the phrases that each has alone" (files: List<SampleFile>) {
+  expect parse(files.map(file => file.contents()).join(""))
+    == files.flat_map(file => parse(file.contents()))
+}
