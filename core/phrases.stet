@@ -39,9 +39,13 @@ const byte_order_mark = "\u{feff}"
 // Reads lines of a phrase, its pinyin and an optional weight, with tabs between them.
 pub fn parse(file: [u8]) -> List<Phrase> fails BadLine {
   var phrases = List<Phrase>()
-  for index, bytes in (file.strip_prefix(byte_order_mark) else file).split('\n').list() {
+  for index, bytes in file.split('\n').list() {
     number = index + 1
-    line = bytes.trim().utf8() else fail BadLine { number, fault: :not_utf8 }
+    text = bytes.utf8() else fail BadLine { number, fault: :not_utf8 }
+
+    // Files that were joined may each have brought a mark.
+    unmarked = text.replace(byte_order_mark, "")
+    line = unmarked.trim()
     if line.is_empty() or line.starts_with("#") { continue }
     phrases.push(parse_line(line) catch fault { fail BadLine { number, fault } })
   }
