@@ -267,6 +267,17 @@ test "loading preferences doesn't leave a password field" {
   expect desktop.document == "shi2" and desktop.engine.save_learned() == loaded
 }
 
+test "a learned file that a crash filled with zeros is refused" {
+  var desktop = Desktop.new()
+  expect desktop.engine.load_learned("啊\ta\t1\n\u{0}\u{0}好\thao\t9\n") fails BadLine {
+    number: 2,
+    ..,
+  }
+
+  desktop.write("hao ")
+  expect desktop.document == "好"
+}
+
 test "a new engine doesn't assume that it's in a text field" {
   var desktop = Desktop { engine: Engine.new(sample_dictionary, 5) }
   desktop.write("ni ")
