@@ -38,6 +38,11 @@ const byte_order_mark = "\u{feff}"
 
 // Reads lines of a phrase, its pinyin and an optional weight, with tabs between them.
 pub fn parse(file: [u8]) -> List<Phrase> fails BadLine {
+  // C would take a zero byte for the end of the text.
+  claim if succeeds {
+    every phrase in result { not phrase.text.has(0) }
+  }
+
   var phrases = List<Phrase>()
   for index, bytes in file.split('\n').list() {
     number = index + 1
