@@ -41,7 +41,7 @@ Include `pinyin.h`, and start from [hosts/c/demo.c](hosts/c/demo.c).
 2. Draw `show`, or hide the window if there's none.
 3. If `pass_through` is true, send the key to the application. Otherwise it was consumed.
 
-Text is UTF-8, with a size and no zero byte. Use an engine from one thread at a time.
+Text is UTF-8, with a size. It has no zero byte, in it or after it, and a file that has one is refused. Use an engine from one thread at a time.
 
 A dictionary is UTF-8 text, like [data/sample.dict](data/sample.dict). Each line has a phrase, its pinyin and an optional weight, with tabs between them. Syllables have no tones, and have spaces or apostrophes between them. A larger weight means more common, and a line that begins with `#` is a comment. Learned phrases are saved in the same format.
 

@@ -269,10 +269,8 @@ test "loading preferences doesn't leave a password field" {
 
 test "a learned file that a crash filled with zeros is refused" {
   var desktop = Desktop.new()
-  expect desktop.engine.load_learned("啊\ta\t1\n\u{0}\u{0}好\thao\t9\n") fails BadLine {
-    number: 2,
-    ..,
-  }
+  damaged = "啊\ta\t1\n\u{0}\u{0}好\thao\t9\n"
+  expect desktop.engine.load_learned(damaged) fails BadLine { number: 2, fault: :zero_byte }
 
   desktop.write("hao ")
   expect desktop.document == "好"

@@ -25,7 +25,7 @@ pub spec fn is_syllable_from(letters: [u8], spelling: [u8]) -> Bool {
     and spelling.find(' ') == spelling.size - 1
 }
 
-pub type Fault = not_utf8 | wrong_columns | bad_pinyin | bad_weight
+pub type Fault = not_utf8 | wrong_columns | bad_pinyin | bad_weight | zero_byte
 
 // The first line of a file that couldn't be read. Lines are numbered from 1.
 pub data BadLine { number: Int, fault: Fault }
@@ -51,6 +51,7 @@ pub fn parse(file: [u8]) -> List<Phrase> fails BadLine {
     // Files that were joined may each have brought a mark.
     unmarked = text.replace(byte_order_mark, "")
     line = unmarked.trim()
+    if line.has(0) { fail BadLine { number, fault: :zero_byte } }
     if line.is_empty() or line.starts_with("#") { continue }
     phrases.push(parse_line(line) catch fault { fail BadLine { number, fault } })
   }

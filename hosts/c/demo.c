@@ -35,6 +35,7 @@ static void exit_for_line(const char *path, pinyin_BadLine line) {
       [pinyin_Fault_wrong_columns] = "expected a phrase, its pinyin and a weight, between tabs",
       [pinyin_Fault_bad_pinyin] = "expected syllables of up to six letters, without tones",
       [pinyin_Fault_bad_weight] = "expected a whole number from 0 as the weight",
+      [pinyin_Fault_zero_byte] = "the line has a zero byte",
   };
   fprintf(stderr, "%s:%lld: %s\n", path, (long long)line.number, messages[line.fault]);
   exit(1);
