@@ -215,6 +215,13 @@ test "what's chosen most comes first" {
   expect written("shi3shi shi2shi ") == "事事是事"
 }
 
+test "a choice still counts if the learned file has its phrase twice" {
+  var desktop = Desktop.new()
+  desktop.engine.load_learned("时\tshi\t52\n事\tshi\t1\n事\tshi\t50\n")
+  desktop.write("shi2shi2shi ")
+  expect desktop.document == "事事事"
+}
+
 test "punctuation teaches what it commits, even if letters are left" {
   var desktop = Desktop.new()
   desktop.write(each("shi", "shiv"))
