@@ -35,3 +35,33 @@ test "loading replaces what was learned, unless the file is bad" {
   vocabulary.load_learned(saved)
   expect vocabulary.save_learned() == saved
 }
+
+table Chosen | line: Str {
+  you        | "你\tni"
+  mud        | "泥\tni"
+  ground     | "地\tdi"
+  particle   | "地\tde"
+}
+
+fn Vocabulary.choose_each(edit self, choices: [Chosen]) {
+  for chosen in choices { @learn([selection(chosen.line)]) }
+}
+
+test "each choice is counted once, however many machines' files are joined" (
+  machines: List<List<Chosen>>,
+  later: List<Chosen>,
+) {
+  var alone = Vocabulary.new(""), files = ""
+  for choices in machines {
+    var machine = Vocabulary.new("")
+    machine.choose_each(choices)
+    files.add(machine.save_learned())
+    alone.choose_each(choices)
+  }
+
+  var joined = Vocabulary.new("")
+  joined.load_learned(files)
+  joined.choose_each(later)
+  alone.choose_each(later)
+  expect joined.save_learned().lines().sorted() == alone.save_learned().lines().sorted()
+}
