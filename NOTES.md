@@ -21,5 +21,5 @@
 - The line is drawn split as the highlighted candidate reads it. Candidates don't depend on the cursor.
 - A digit with no candidate, including 0, is consumed and does nothing. Space with no candidates commits the line as it stands.
 - Backspace at the end of the line erases letters added since the last selection before it undoes that. So it goes on erasing while any of them is left, even one that was put in the middle. Right after the selected text, it always undoes.
-- Only committed selections are learned. A line of several selections and up to eight syllables also becomes a new phrase. Nothing learned expires.
+- Only committed selections are learned. A line of several selections and up to eight syllables also becomes a new phrase. Nothing learned expires. If a learned file has a phrase twice, its counts are added up. In a dictionary, its larger weight ranks it.
 - When the focus moves, the releases of keys that are still down pass through.

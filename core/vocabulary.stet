@@ -2,7 +2,7 @@
 
 import ./lexicon { Lexicon }
 import ./line { Selection }
-import ./phrases { BadLine }
+import ./phrases { BadLine, Phrase }
 import ./syllables { Syllabary }
 
 pub type Vocabulary {
@@ -35,5 +35,17 @@ pub fn Vocabulary.learn(edit self, selections: [Selection]) {
 pub fn Vocabulary.save_learned(self) -> Text { phrases.format(@learned.phrases) }
 
 pub fn Vocabulary.load_learned(edit self, file: [u8]) fails BadLine {
-  @learned = Lexicon.new(phrases.parse(file))
+  @learned = Lexicon.new(add_up_repeats(phrases.parse(file)))
+}
+
+// Files that were joined may each have counted the same phrase.
+fn add_up_repeats(all: [Phrase]) -> List<Phrase> {
+  var totals = Map<(Text, Text), Phrase>()
+  for phrase in all {
+    edit total =
+      totals.get_or_insert((phrase.text, phrase.spelling), Phrase { ..phrase, weight: 0 })
+    total.weight = total.weight.saturating_add(phrase.weight)
+  }
+
+  totals.values()
 }
