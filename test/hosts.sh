@@ -26,5 +26,9 @@ dist/demo "$work/bad.dict" "$work/learned" 2> "$work/error" || status=$?
 test "$status" = 1
 grep -q 'bad.dict:2: expected syllables' "$work/error"
 
+# A pipe has no size, and this one holds more than a single read gives.
+{ yes '# padding' | head -n 20000; cat data/sample.dict; } |
+  dist/demo /dev/stdin "$work/piped" nihao1 | grep 'commit 你好'
+
 compile load
 dist/load
