@@ -42,15 +42,21 @@ static void exit_for_line(const char *path, pinyin_BadLine line) {
 }
 
 static pinyin_Bytes read_file(const char *path) {
-  struct stat status;
+  char *data;
+  size_t size;
   FILE *file = fopen(path, "rb");
-  if (!file || fstat(fileno(file), &status) != 0) exit_for_file(path);
+  if (!file) exit_for_file(path);
+  FILE *contents = open_memstream(&data, &size);
+  if (!contents) exit_for_file(path);
 
-  size_t size = status.st_size;
-  uint8_t *data = malloc(size + 1);
-  if (!data || fread(data, 1, size, file) != size) exit_for_file(path);
+  while (!feof(file)) {
+    char block[4096];
+    size_t count = fread(block, 1, sizeof block, file);
+    if (ferror(file) || fwrite(block, 1, count, contents) != count) exit_for_file(path);
+  }
   fclose(file);
-  return (pinyin_Bytes){data, size};
+  if (fclose(contents) != 0) exit_for_file(path);
+  return (pinyin_Bytes){(uint8_t *)data, size};
 }
 
 static pinyin_Engine start_engine(const char *path) {
