@@ -30,5 +30,21 @@ grep -q 'bad.dict:2: expected syllables' "$work/error"
 { yes '# padding' | head -n 20000; cat data/sample.dict; } |
   dist/demo /dev/stdin "$work/piped" nihao1 | grep 'commit 你好'
 
+# Saving changes the file that a link leads to, whether or not that's there yet.
+ln -s synced "$work/link"
+for count in 1 2; do
+  dist/demo data/sample.dict "$work/link" ni1 > /dev/null
+  test -L "$work/link"
+  grep -q "你.ni.$count" "$work/synced"
+done
+
+# Nor does it replace what isn't a plain file. The open end keeps a reader from waiting to open it.
+mkfifo "$work/fifo"
+status=0
+timeout 20 dist/demo data/sample.dict "$work/fifo" 3<> "$work/fifo" 2> "$work/error" || status=$?
+test -p "$work/fifo"
+test "$status" = 1
+grep -q 'fifo: not a regular file' "$work/error"
+
 compile load
 dist/load
