@@ -2,7 +2,7 @@
 // instruction where a real daemon would draw a window or talk to the application.
 #include "pinyin.h"
 
-#include <errno.h>
+#include <fcntl.h>
 #include <stdio.h>
 #include <stdlib.h>
 #include <string.h>
@@ -67,9 +67,24 @@ static pinyin_Engine start_engine(const char *path) {
   return made.ok;
 }
 
-static void load_learned(pinyin_Engine *engine, const char *path) {
-  if (access(path, F_OK) != 0 && errno == ENOENT) return;
+// Returns where the learned file really is, and makes an empty one if it's missing. Saving replaces
+// whatever is at that path, so it mustn't be a link or a device.
+static char *find_learned(const char *path) {
+  struct stat status;
+  int file = open(path, O_RDONLY | O_CREAT | O_NONBLOCK, 0600);
+  if (file < 0 || fstat(file, &status) != 0) exit_for_file(path);
+  close(file);
+  if (!S_ISREG(status.st_mode)) {
+    fprintf(stderr, "%s: not a regular file\n", path);
+    exit(1);
+  }
 
+  char *real_path = realpath(path, NULL);
+  if (!real_path) exit_for_file(path);
+  return real_path;
+}
+
+static void load_learned(pinyin_Engine *engine, const char *path) {
   pinyin_Bytes file = read_file(path);
   pinyin_NothingOrBadLine loaded = pinyin_Engine_load_learned(engine, file);
   free((void *)file.data);
@@ -152,9 +167,11 @@ int main(int count, char **arguments) {
   }
 
   pinyin_Engine engine = start_engine(arguments[1]);
-  load_learned(&engine, arguments[2]);
+  char *learned_path = find_learned(arguments[2]);
+  load_learned(&engine, learned_path);
   perform(&engine, ":text");
   for (int i = 3; i < count; i++) perform(&engine, arguments[i]);
-  save_learned(&engine, arguments[2]);
+  save_learned(&engine, learned_path);
+  free(learned_path);
   pinyin_drop_Engine(&engine);
 }
