@@ -55,6 +55,14 @@ pub type Engine {
 // shows from 1 to 9 candidates. It composes nothing until it's told that a text field has the
 // focus.
 export fn Engine.new(dictionary: [u8], page_size: Int) -> Engine fails BadSetup {
+  // **Passwords.** The focus may be in a password field already.
+  claim if succeeds { result.field is :no_field and result.view() is none }
+
+  // **One owner.** The application has seen any key that's down.
+  claim if succeeds {
+    every code: u32 { not result.hidden_keys.has(code) }
+  }
+
   size = PageSize.of(page_size) else fail :page_size
   known = Vocabulary.new(dictionary) catch bad_line { fail :dictionary(bad_line) }
   empty = Composition.new(Line.new(), known, size)
@@ -230,6 +238,9 @@ export fn Engine.click(edit self, number: Int) -> Instructions {
   claim @field == old @field
   claim if old @field is not :text { identical(self, old self) and result == just_hide }
 
+  // **One owner.** A click doesn't change who gets a key's release.
+  claim identical(@hidden_keys, old @hidden_keys)
+
   // **What I see.**
   claim if @field is :text { result.show == @view() }
   claim if @field is :text and (old self).view() is some(shown) { has_taken(result, shown, number) }
@@ -262,6 +273,11 @@ export fn Engine.load_learned(edit self, file: [u8]) fails BadLine {
 
   // **Passwords.** A password field is still one afterward.
   claim @field == old @field
+
+  // **One owner.** No letter is lost, and each release still goes where it would have.
+  claim identical(@composition, old @composition) and identical(@hidden_keys, old @hidden_keys)
+
+  claim if fails { identical(self, old self) }
 
   @vocabulary.load_learned(file)
 }
