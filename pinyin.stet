@@ -99,6 +99,7 @@ export fn Engine.key(edit self, event: KeyEvent) -> Instructions {
   // **What I see.** A digit takes the candidate at its number, and Space takes the highlighted one.
   spec is_typing = (old @field) is :text and event.stroke is not :release and not event.is_shortcut
   claim if @field is :text { result.show == @view() }
+  claim if result.show is some(view) { view.can_be_chosen_from() }
   claim if is_typing and event.key is :character(c) and (old self).view() is some(shown) {
     (if c is '1'..='9' { has_taken(result, shown, c - '0') })
       and (if c == ' ' { has_taken(result, shown, shown.highlighted) })
@@ -243,6 +244,7 @@ export fn Engine.click(edit self, number: Int) -> Instructions {
 
   // **What I see.**
   claim if @field is :text { result.show == @view() }
+  claim if result.show is some(view) { view.can_be_chosen_from() }
   claim if @field is :text and (old self).view() is some(shown) { has_taken(result, shown, number) }
   claim if (old self).view() is some(shown) and not 1 <= number <= shown.candidates.size {
     has_done_nothing(old self, self, result)

@@ -48,6 +48,15 @@ pub spec fn View.highlighted_text(self) -> [u8] {
   if @candidates.get(@highlighted - 1) is some(text) { text.bytes } else { [] }
 }
 
+// Each candidate has a digit, and if there are any, one of them is highlighted.
+pub spec fn View.can_be_chosen_from(self) -> Bool {
+  if @candidates.is_empty() {
+    @highlighted == 0
+  } else {
+    1 <= @highlighted <= @candidates.size <= 9
+  }
+}
+
 pub spec fn View.offers_only_readings_of(self, letters: [Ascii]) -> Bool {
   every text in @candidates {
     any candidate: Candidate { candidate.text == text and candidate.reads(letters, 0) }
@@ -161,6 +170,7 @@ pub fn Composition.view(self) -> View? {
       and every index, text in view.candidates { text == @menu.page()[index].text }
   }
 
+  claim if result is some(view) { view.can_be_chosen_from() }
   claim if result is some(view) { view.offers_only_readings_of(@line.open) }
 
   if @line.is_empty() { return none }
