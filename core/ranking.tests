@@ -194,6 +194,11 @@ test "lu is a guess at lüe, but isn't lü" {
   expect listed("lu'", dictionary) == "路"
 }
 
+// No real syllables were found that do this. Here nn'na'na is a guess, and n'n'nana isn't.
+test "a phrase isn't ranked as a guess if another split reads it without one" {
+  expect ranked("nnnana", "", "甲\tnnan na nana\n乙\tna\t100")[0].text == "甲"
+}
+
 test "one choice of a rare word doesn't take over a sentence" {
   expect best("woshiren", "诗\tshi\t1") == "我是人"
 }

@@ -32,6 +32,18 @@ test all_splits {
   "nivhao"    => "ni v hao"
 }
 
+fn first_pieces(typed: Str) -> Text {
+  syllabary =
+    Syllabary.new([Phrase { text: "all", spelling: "de deng gu ni o tong zhong ", weight: 0 }])
+  syllabary.split(ascii(typed)).pieces[0].map(piece => piece.letters).join(" ")
+}
+
+test "a letter that begins no syllable is as bad as three initials" {
+  expect first_pieces("dengu") == "de"
+  expect first_pieces("tongu") == "t"
+  expect first_pieces("zhongu") == "zh zhong"
+}
+
 fn likely_ends(typed: Str) -> List<Size> { split(typed).likely_ends(0) }
 
 test likely_ends {
