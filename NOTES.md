@@ -4,6 +4,11 @@
 - **May Chinese be typed in a password field?** Decided no: every key goes to the application, since a candidate window would put the password on the screen.
 - **Should punctuation become full-width, as in ，and 。?** The spec doesn't ask for it, so punctuation passes through, and the daemon may convert it.
 - **What happens to an unfinished line when the focus moves?** It's dropped. Committing it could put it in the wrong field.
+- **Should a phrase be offered when its letters also split into whole syllables?** It isn't. So with a full dictionary, 今天 vanishes at `jintia` (jin'ti'a) until the n is typed, and `tam` (ta'm) doesn't find 天安门. Offering them would lengthen every list.
+- **Should a, e and o count as initials?** They count as guesses, so `xa` may put the sentence 想啊 before 西安.
+- **Should punctuation convert the whole line?** It takes just the highlighted candidate, so letters beyond a sentence's reach of about 64 are committed as they are. Converting them would commit text that was never shown.
+- **Should a text be listed twice if it can cover more letters or fewer?** It's listed once, for the most. So in `qinge`, 亲 takes `qing` if the dictionary has that rare reading, and the user has to type `qin'ge`.
+- **Can the daemon always tell a repeat from a press?** That's assumed. If a key is pressed twice with no release between, and only the first press passes through, the application misses its release. Otherwise the engine would have to track the keys that it passes through too.
 
 ## Rules that always hold
 1. **One owner.** Each key is either consumed or passed through, exactly once. None is lost or typed twice, and the application is never left with a key stuck down.

@@ -43,7 +43,7 @@ Include `pinyin.h`, and start from [hosts/c/demo.c](hosts/c/demo.c).
 
 Text is UTF-8, with a size. It has no zero byte, in it or after it, and a file that has one is refused. Use an engine from one thread at a time.
 
-A dictionary is UTF-8 text, like [data/sample.dict](data/sample.dict). Each line has a phrase, its pinyin and an optional weight, with tabs between them. Syllables have no tones, and have spaces or apostrophes between them. A larger weight means more common, and a line that begins with `#` is a comment. Learned phrases are saved in the same format.
+A dictionary is UTF-8 text, like [data/sample.dict](data/sample.dict). Each line has a phrase, its pinyin and an optional weight, with tabs between them. Syllables have no tones, and have spaces or apostrophes between them. A larger weight means more common, and a line that begins with `#` is a comment. Lines end with LF or CR LF, and files may be joined end to end. Learned phrases are saved in the same format.
 
 ## Keys
 
@@ -66,15 +66,16 @@ A letter from a to z starts a line. With no line, every other key belongs to the
 
 - **Keys.** Each event gets one answer, which either consumes it or passes it through. In a text field, a letter goes into the line once and is consumed, and each editing key makes its own edit once. No other press is consumed unless there's a line, and a shortcut's never is. Punctuation or a capital is the only key that both acts and passes through. A commit accounts for every letter in the line, and empties it. A release never edits, commits or teaches anything, and it's consumed only if its press and all its repeats were.
 - **Undo.** Backspace straight after a partial selection restores exactly the letters and selections from before it, and neither step commits or teaches anything. After any edits, it undoes just when the cursor is right after the selected text, or is at the end of a line that has no letter added since. It then gives back that selection's letters as they were typed. Straight after a letter, it erases only that letter. The line that's shown has the selected text and the open letters, and nothing else but spaces.
-- **Apostrophes.** Every candidate that's shown or committed, whether it's a phrase or a sentence, is spelled by the letters that it stands for, with a break between syllables at each apostrophe. So `xi'an` is never read as 先. That goes by the pinyin that the candidate's phrases carry. That this is the pinyin which the file gave, or which was learned, is only tested.
-- **Candidates.** A digit or a click takes the very text that the engine last showed at that number, and Space takes the highlighted one. Punctuation commits the highlighted one and the letters after it, and Enter commits the line as it stands. A number with no candidate does nothing, and loading preferences doesn't reorder the page.
+- **Apostrophes.** Every candidate that's shown or committed, whether it's a phrase or a sentence, is spelled by the letters that it stands for, with a break between syllables at each apostrophe. The letters may be just the start of a syllable. So `xi'an` is never read as 先. That goes by the pinyin that the candidate's phrases carry. That this is the pinyin which the file gave, or which was learned, is only tested.
+- **Candidates.** A digit or a click takes the very text that the engine last showed at that number, and Space takes the highlighted one. Every candidate on a page has a digit, and one of them is highlighted. Punctuation commits the highlighted one and the letters after it, and Enter commits the line as it stands. A number with no candidate does nothing, and loading preferences doesn't reorder the page.
 - **Passwords.** Once the daemon has reported a password field, every key passes through and nothing is shown. No key or click there changes the engine at all, and only `focus` leaves it.
-- **Crashes.** No key and no file can make the library panic. It can still run out of memory, and the enum values that C passes in are checked at run time. Either failure aborts the process unless the call is inside `pinyin_TRY`. That each call ends, and how soon, is only tested.
+- **Files.** No phrase that's read from a file has a zero byte, and a learned file that's refused changes nothing.
+- **Crashes.** No key and no file can make the library panic. It can still run out of memory, and the enum values that C passes in are checked at run time. Either failure aborts the process unless the call is inside `pinyin_TRY`, and then that engine can't be used again. That each call ends, and how soon, is only tested.
 
 `pinyin.h` lists the two password claims on `Engine` as "stated in the Stet source, and not proved". That label is wrong: Stet's header gives it to an `every method` claim even when it's proved. `stet prove --list-claims` shows that both are proved for each method, and a method that breaks one can't be released. The header lists the same rules as proved under `focus`, `key`, `click` and `load_learned`.
 
 ## What's only tested
 
-That a phrase is offered at all, which splits are best, the ranking, learning, dictionary files, where paging moves the highlight, where the line's spaces and cursor are drawn, and the C interface. tests/sessions.tests checks the rules over generated sessions, core/line.tests compares editing with a plain model, and test/hosts.sh runs the C callers.
+That a phrase is offered at all, which splits are best, the ranking, learning, the rest of reading and writing files, where paging moves the highlight, where the line's spaces and cursor are drawn, and the C interface. tests/sessions.tests checks the rules over generated sessions, core/line.tests compares editing with a plain model, and test/hosts.sh runs the C callers.
 
-hosts/c/load.c tries a generated dictionary of 500,000 phrases. That takes about 0.2 s and 100 MB to load, and a key then takes about 0.1 ms. The worst case found, a long line of nothing but initials, takes about 20 ms a key. The ranking hasn't been tuned on a real dictionary.
+hosts/c/load.c tries a generated dictionary of 500,000 phrases. That takes about 0.2 s and 100 MB to load, and a key then takes about 0.1 ms. The worst case found, a long line of nothing but initials, takes about 25 ms a key, or 50 ms if a few syllables are far commoner than the rest. The ranking hasn't been tuned on a real dictionary.
