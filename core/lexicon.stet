@@ -111,6 +111,8 @@ fn starting_with(sorted: [Phrase], prefix: [u8]) -> [Phrase] {
 
   rest = sorted[sorted.partition_point(phrase => phrase.spelling.bytes < prefix)..]
   run = rest[..leading_count(rest, phrase => phrase.spelling.bytes.starts_with(prefix))]
+
+  // The searches only tested the ends of the run.
   proof run_has_prefix(run, prefix)
   run
 }
