@@ -1,14 +1,7 @@
 # Notes
 
 ## Open questions
-- **May Chinese be typed in a password field?** Decided no: every key goes to the application, since a candidate window would put the password on the screen.
-- **Should punctuation become full-width, as in ，and 。?** The spec doesn't ask for it, so punctuation passes through, and the daemon may convert it.
-- **What happens to an unfinished line when the focus moves?** It's dropped. Committing it could put it in the wrong field.
-- **Should a phrase be offered when its letters also split into whole syllables?** It isn't. So with a full dictionary, 今天 vanishes at `jintia` (jin'ti'a) until the n is typed, and `tam` (ta'm) doesn't find 天安门. Offering them would lengthen every list.
-- **Should a, e and o count as initials?** They count as guesses, so `xa` may put the sentence 想啊 before 西安.
-- **Should punctuation convert the whole line?** It takes just the highlighted candidate, so letters beyond a sentence's reach of about 64 are committed as they are. Converting them would commit text that was never shown.
-- **Should a text be listed twice if it can cover more letters or fewer?** It's listed once, for the most. So in `qinge`, 亲 takes `qing` if the dictionary has that rare reading, and the user has to type `qin'ge`.
-- **Can the daemon always tell a repeat from a press?** That's assumed. If a key is pressed twice with no release between, and only the first press passes through, the application misses its release. Otherwise the engine would have to track the keys that it passes through too.
+None.
 
 ## Rules that always hold
 1. **One owner.** Each key is either consumed or passed through, exactly once. None is lost or typed twice, and the application is never left with a key stuck down.
@@ -17,6 +10,9 @@
 4. **What I see.** The candidate that's committed is the one that was displayed at that number.
 5. **Passwords.** A password field teaches the engine nothing, and nothing typed there is shown.
 6. **No crash.** No key and no dictionary file takes the daemon down.
+7. **English.** While I'm in English, the application gets every key that I press, and the engine shows, commits and learns nothing.
+8. **Switching.** Switching never loses or doubles what I typed, or leaves a key stuck down. Holding Shift to type another key never switches.
+9. **One mark.** A key that types a mark gives exactly one, Chinese or Western, never both.
 
 ## Other rules
 - The syllables are those that the dictionary uses. One of over six letters is refused, as no pinyin is that long. `lue` and `nue` are the same as `lve` and `nve`, so `lu` and `nu` begin them too.
@@ -28,3 +24,24 @@
 - Backspace at the end of the line erases letters added since the last selection before it undoes that. So it goes on erasing while any of them is left, even one that was put in the middle. Right after the selected text, it always undoes.
 - Only committed selections are learned. A line of several selections and up to eight syllables also becomes a new phrase. Nothing learned expires. If a learned file has a phrase twice, its counts are added up. In a dictionary, its larger weight ranks it.
 - When the focus moves, the releases of keys that are still down pass through.
+- When the focus moves, an unfinished line is dropped. Committing it could put it in the wrong field.
+- Chinese can't be typed in a password field. Every key goes to the application, since a candidate window would put the password on the screen.
+- A phrase isn't offered by its initials or an unfinished syllable when those letters also split into whole syllables. So with a full dictionary, 今天 vanishes at `jintia` (jin'ti'a) until the n is typed, and `tam` (ta'm) doesn't find 天安门.
+- a, e and o count as guesses, and not as initials. So `xa` may put the sentence 想啊 before 西安.
+- Punctuation converts just the highlighted candidate, so letters beyond a sentence's reach are committed as they are.
+- A text that can cover more letters or fewer is listed for the most. So in `qinge`, 亲 takes `qing` if the dictionary has that rare reading, and the user has to type `qin'ge`.
+- Telling a repeat from a press is the daemon's duty. If a key is pressed twice with no release between, and only the first press passes through, the application misses its release.
+
+### Modes
+- The engine starts in Chinese, and keeps its mode when the focus moves. All instructions give the resulting mode. In both modes, releases follow their presses.
+- In a text field, a tap of Shift switches modes on its release. Shift always passes through.
+- A tap is a press and release of the same Shift key, neither as a shortcut. A press or repeat of another key between them spoils it, and so does a click or a change of focus or mode. Shift's own repeats and other keys' releases don't.
+- The two Shift keys are told apart by their codes. Pressing one spoils the other's tap, and can begin its own. A click spoils a tap even if its number has no candidate.
+- The daemon can ask for either mode in any field. Asking for the current one changes nothing, so it doesn't spoil a tap or end a number.
+- Switching to English commits an unfinished line and learns from it, just as Enter does.
+
+### Marks
+- In Chinese, in a text field, each press or repeat of `, . ? ! : ; \ ( ) < > [ ] ^ _ $` is consumed and commits ， 。 ？ ！ ： ； 、 （ ） 《 》 【 】 …… —— ￥, unless it's a shortcut.
+- With a line, the mark follows the highlighted candidate and any letters after it, in the same commit. Marks are never learned.
+- `"` gives “ and ” by turns. With no line, `'` gives ‘ and ’ by turns, counted separately. Both go back to opening when the focus moves. A change of mode leaves their turns alone, and so does a quote that passes through.
+- `.`, `,` and `:` pass through when the last key pressed or repeated, apart from Shift, was a digit that passed through and wasn't a shortcut. A change of focus or mode ends this, and a click doesn't.
