@@ -28,9 +28,12 @@ pub data Instructions {
   show: View?,
   // Whether to send the key on to the application. If not, the engine has consumed it.
   pass_through: Bool,
+  // The mode that the engine is now in, for the daemon's indicator.
+  mode: Mode,
 }
 
-const just_hide = Instructions { commit: "", show: none, pass_through: false }
+// In English, every press and repeat passes through.
+pub type Mode = chinese | english
 
 pub type BadSetup = page_size | dictionary(BadLine)
 
@@ -42,6 +45,7 @@ pub type Engine {
   composition: Composition,
   hidden_keys: HiddenKeys,
   field: Field,
+  mode: Mode,
 }
   // **Passwords.** Only `focus` leaves a password field, and no event there teaches anything.
   // These two are proved, though the C header lists any `every method` claim as not proved. So each
@@ -66,7 +70,13 @@ export fn Engine.new(dictionary: [u8], page_size: Int) -> Engine fails BadSetup 
   size = PageSize.of(page_size) else fail :page_size
   known = Vocabulary.new(dictionary) catch bad_line { fail :dictionary(bad_line) }
   empty = Composition.new(Line.new(), known, size)
-  Engine { vocabulary: known, composition: empty, hidden_keys: HiddenKeys.new(), field: :no_field }
+  Engine {
+    vocabulary: known,
+    composition: empty,
+    hidden_keys: HiddenKeys.new(),
+    field: :no_field,
+    mode: :chinese,
+  }
 }
 
 // Call this whenever the focus moves or the field changes its kind. An unfinished line is dropped,
@@ -74,7 +84,7 @@ export fn Engine.new(dictionary: [u8], page_size: Int) -> Engine fails BadSetup 
 export fn Engine.focus(edit self, field: Field) -> Instructions {
   // **Passwords.** Moving the focus teaches nothing.
   claim @field == field and identical(@vocabulary, old @vocabulary)
-  claim result == just_hide and @view() is none
+  claim just_hides(result) and @view() is none
   claim every code: u32 { not @hidden_keys.has(code) }
 
   @field = field
@@ -82,7 +92,14 @@ export fn Engine.focus(edit self, field: Field) -> Instructions {
 
   // The new window may have been told which keys are down, so it has to see them come up.
   @hidden_keys = HiddenKeys.new()
-  just_hide
+  @instructions()
+}
+
+// Call this to ask for a mode, in any field. Switching to English commits an unfinished line as
+// Enter does, and asking for the current mode changes nothing.
+export fn Engine.set_mode(edit self, mode: Mode) -> Instructions {
+  commit = if mode == @mode { "" } else { @switch_mode() }
+  @instructions(commit)
 }
 
 // Call this once for each press, repeat and release of a key.
@@ -211,10 +228,10 @@ export fn Engine.key(edit self, event: KeyEvent) -> Instructions {
     is_conversion_of(result.commit, (old @composition.line).typed())
   }
 
-  if @field is not :text { return Instructions { ..just_hide, pass_through: true } }
+  if @field is not :text { return @instructions(pass_through: true) }
 
   is_release = event.stroke is :release
-  command = if is_release {
+  command = if is_release or @mode is :english {
     none
   } else {
     keys.command_for(event, not @composition.line.is_empty())
@@ -229,7 +246,7 @@ export fn Engine.key(edit self, event: KeyEvent) -> Instructions {
   @hidden_keys.record(event, pass_through)
 
   commit = if command is some(given) { @run(given) } else { "" }
-  Instructions { commit, show: @view(), pass_through }
+  @instructions(commit, pass_through)
 }
 
 // Call this when the user clicks the candidate at a number. It does what that digit key does, and
@@ -237,7 +254,7 @@ export fn Engine.key(edit self, event: KeyEvent) -> Instructions {
 export fn Engine.click(edit self, number: Int) -> Instructions {
   // **Passwords.**
   claim @field == old @field
-  claim if old @field is not :text { identical(self, old self) and result == just_hide }
+  claim if old @field is not :text { identical(self, old self) and just_hides(result) }
 
   // **One owner.** A click doesn't change who gets a key's release.
   claim identical(@hidden_keys, old @hidden_keys)
@@ -259,9 +276,9 @@ export fn Engine.click(edit self, number: Int) -> Instructions {
     is_conversion_of(result.commit, (old @composition.line).typed())
   }
 
-  if @field is not :text { return just_hide }
+  if @field is not :text { return @instructions() }
   commit = @run(:choose(number))
-  Instructions { commit, show: @view(), pass_through: false }
+  @instructions(commit)
 }
 
 // Returns what the engine has learned, as the contents of a file for the daemon to keep.
@@ -306,6 +323,10 @@ spec fn is_punctuation(key: Key) -> Bool {
   key is :character(c) and c > ' ' and c is not 'a'..='z' | '0'..='9' | '\'' | '-' | '=' | 0x7f
 }
 
+spec fn just_hides(answer: Instructions) -> Bool {
+  answer.commit == "" and answer.show is none and not answer.pass_through
+}
+
 // If `shown` had a candidate at this number, it now follows what was selected there, either in the
 // committed text or on the line.
 spec fn has_taken(answer: Instructions, shown: View, number: Int) -> Bool {
@@ -344,6 +365,17 @@ spec fn is_conversion_of(text: [u8], typed: [Ascii]) -> Bool {
 }
 
 fn Engine.view(self) -> View? { @composition.view() }
+
+fn Engine.instructions(self, take commit: Text = "", pass_through: Bool = false) -> Instructions {
+  Instructions { commit, show: @view(), pass_through, mode: @mode }
+}
+
+// Returns the text to commit.
+fn Engine.switch_mode(edit self) -> Text {
+  commit = if @composition.line.is_empty() { "" } else { @run(:finish) }
+  @mode = if @mode is :chinese { :english } else { :chinese }
+  commit
+}
 
 // Returns the text to commit. Only that teaches anything, and not what was undone or canceled.
 fn Engine.run(edit self, command: Command) -> Text {

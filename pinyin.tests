@@ -1,7 +1,12 @@
 import ./core/samples { sample_dictionary }
 
 // A daemon and an application, which do as the engine says.
-type Desktop { engine: Engine, document: Text = "", window: View? = none }
+type Desktop {
+  engine: Engine,
+  document: Text = "",
+  window: View? = none,
+  indicator: Mode = :chinese,
+}
 
 fn Desktop.new() -> Desktop {
   var desktop = Desktop { engine: Engine.new(sample_dictionary, 5) }
@@ -11,9 +16,17 @@ fn Desktop.new() -> Desktop {
 
 fn Desktop.focus(edit self, field: Field) { @follow(@engine.focus(field)) }
 
+fn Desktop.ask_for(edit self, mode: Mode) { @follow(@engine.set_mode(mode)) }
+
+// Returns each phrase that was learned, with how often it was chosen.
+fn Desktop.learned(self) -> List<Text> {
+  @engine.vocabulary.learned.phrases.map(phrase => "{phrase.text} {phrase.weight}")
+}
+
 fn Desktop.follow(edit self, instructions: Instructions) {
   @document.add(instructions.commit)
   @window = instructions.show
+  @indicator = instructions.mode
 }
 
 // Returns whether the key was passed through.
@@ -295,4 +308,35 @@ test "loading preferences doesn't reorder a page that's on the screen" {
   desktop.engine.load_learned("诗\tshi\t9")
   desktop.write("1shi1")
   expect desktop.document == "是诗"
+}
+
+test "asking for English commits the line as Enter does, and asking for Chinese leaves it" {
+  var desktop = Desktop.new()
+  desktop.write("xi'an2")
+  shown = try desktop.window
+  expect shown.line == "西an"
+
+  desktop.ask_for(:chinese)
+  expect desktop.window == shown and desktop.document == "" and desktop.indicator is :chinese
+
+  desktop.ask_for(:english)
+  expect desktop.window is none and desktop.document == "西an" and desktop.indicator is :english
+  expect desktop.learned() == ["西 1"]
+}
+
+test "English can be asked for in any field, and lasts until Chinese is" {
+  var desktop = Desktop.new()
+  desktop.focus(each(Field.all))
+  desktop.ask_for(:english)
+  expect desktop.indicator is :english
+
+  desktop.focus(:text)
+  expect desktop.indicator is :english
+  desktop.write("ni1, hao")
+  desktop.follow(desktop.engine.click(1))
+  expect desktop.window is none and desktop.indicator is :english and desktop.learned().is_empty()
+
+  desktop.ask_for(:chinese)
+  desktop.write("ni1")
+  expect desktop.document == "ni1, hao你" and desktop.indicator is :chinese
 }

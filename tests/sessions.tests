@@ -89,8 +89,12 @@ test "a visit to a password field makes no difference afterward" (
 
   _ = visitor.focus(:password)
   for step in secret {
-    expect perform(edit visitor, step)
-      == Instructions { commit: "", show: none, pass_through: step is not :click(_) }
+    expect perform(edit visitor, step) == Instructions {
+      commit: "",
+      show: none,
+      pass_through: step is not :click(_),
+      mode: :chinese,
+    }
   }
 
   expect visitor.focus(:text) == other.focus(:text)
