@@ -7,7 +7,7 @@ pub module
 must not panic
 
 import ./core/composition { Command, Composition }
-import ./core/keys { HiddenKeys }
+import ./core/keys { HiddenKeys, ShiftTap }
 import ./core/line { Edit, Line }
 import ./core/menu { PageSize }
 import ./core/phrases
@@ -46,6 +46,7 @@ pub type Engine {
   hidden_keys: HiddenKeys,
   field: Field,
   mode: Mode,
+  shift_tap: ShiftTap,
 }
   // **Passwords.** Only `focus` leaves a password field, and no event there teaches anything.
   // These two are proved, though the C header lists any `every method` claim as not proved. So each
@@ -76,6 +77,7 @@ export fn Engine.new(dictionary: [u8], page_size: Int) -> Engine fails BadSetup 
     hidden_keys: HiddenKeys.new(),
     field: :no_field,
     mode: :chinese,
+    shift_tap: ShiftTap.new(),
   }
 }
 
@@ -89,6 +91,7 @@ export fn Engine.focus(edit self, field: Field) -> Instructions {
 
   @field = field
   _ = @composition.run(:cancel, @vocabulary)
+  @shift_tap.spoil()
 
   // The new window may have been told which keys are down, so it has to see them come up.
   @hidden_keys = HiddenKeys.new()
@@ -244,13 +247,14 @@ export fn Engine.key(edit self, event: KeyEvent) -> Instructions {
   }
 
   @hidden_keys.record(event, pass_through)
+  is_tap = @shift_tap.record(event)
 
-  commit = if command is some(given) { @run(given) } else { "" }
+  commit = if is_tap { @switch_mode() } else if command is some(given) { @run(given) } else { "" }
   @instructions(commit, pass_through)
 }
 
 // Call this when the user clicks the candidate at a number. It does what that digit key does, and
-// ignores a number that isn't on the page.
+// ignores a number that isn't on the page. Any click spoils a tap of Shift.
 export fn Engine.click(edit self, number: Int) -> Instructions {
   // **Passwords.**
   claim @field == old @field
@@ -277,6 +281,7 @@ export fn Engine.click(edit self, number: Int) -> Instructions {
   }
 
   if @field is not :text { return @instructions() }
+  @shift_tap.spoil()
   commit = @run(:choose(number))
   @instructions(commit)
 }
@@ -374,6 +379,7 @@ fn Engine.instructions(self, take commit: Text = "", pass_through: Bool = false)
 fn Engine.switch_mode(edit self) -> Text {
   commit = if @composition.line.is_empty() { "" } else { @run(:finish) }
   @mode = if @mode is :chinese { :english } else { :chinese }
+  @shift_tap.spoil()
   commit
 }
 

@@ -3,7 +3,7 @@
 import ./composition { Command }
 
 pub type Key =
-  // A key with no meaning here, such as Shift, Tab or F5.
+  // A key with no meaning here, such as Control, Tab or F5.
   | other
   // The Unicode code point that the key types, after Shift and Caps Lock. Space is one too.
   | character(u32)
@@ -19,6 +19,8 @@ pub type Key =
   | down
   | page_up
   | page_down
+  // Either Shift key. Their codes tell them apart.
+  | shift
 
 // A key that's held down is pressed once, may repeat, and is then released.
 pub type Stroke = press | repeat | release
@@ -47,7 +49,7 @@ fn command_while_composing(key: Key) -> Command? {
     :character(c) if c is '0'..='9' => :choose(Int(c - '0'))
     :character('-') | :page_up => :move(:previous_page)
     :character('=') | :page_down => :move(:next_page)
-    :character(0..=0x1f | 0x7f) | :other => none
+    :character(0..=0x1f | 0x7f) | :other | :shift => none
     :character(_) => :accept_and_finish
     :enter => :finish
     :escape => :cancel
@@ -82,4 +84,26 @@ pub fn HiddenKeys.record(edit self, event: KeyEvent, was_passed: Bool) {
   } else if event.stroke is :press {
     @codes.add(event.code)
   }
+}
+
+// Watches for a tap of Shift. `code` is the Shift key that would make one if it came up now.
+pub type ShiftTap { pub readonly code: u32? }
+
+pub fn ShiftTap.new() -> ShiftTap { ShiftTap { code: none } }
+
+pub fn ShiftTap.spoil(edit self) { @code = none }
+
+// Returns whether the event completes a tap.
+pub fn ShiftTap.record(edit self, event: KeyEvent) -> Bool {
+  is_same_key = @code == event.code
+  match event.stroke {
+    :press => @code = if event.key is :shift and not event.is_shortcut { event.code } else { none }
+    :repeat => if not (is_same_key and event.key is :shift) { @spoil() }
+    :release => if is_same_key {
+      @code = none
+      return not event.is_shortcut
+    }
+  }
+
+  false
 }

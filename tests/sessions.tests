@@ -1,6 +1,6 @@
 // Checks the rules in NOTES.md over generated sessions, from only what a daemon can see.
 
-import pinyin { Engine, Field, Instructions, Key, KeyEvent, Stroke, View }
+import pinyin { Engine, Field, Instructions, Key, KeyEvent, Mode, Stroke, View }
 import ../core/samples { sample_dictionary }
 
 type Letters = ni | hao | xi | an | fang | shi | zh | g | v
@@ -133,10 +133,11 @@ table Button | key: Key {
   space      | :character(' ')
   comma      | :character(',')
   backspace  | :backspace
+  shift      | :shift
 }
 
 // Holding a key that's already down repeats it.
-type Motion = hold(Button) | hold_with_control(Button) | lift(Button) | focus(Field)
+type Motion = hold(Button) | hold_with_control(Button) | lift(Button) | focus(Field) | ask_for(Mode)
 
 test "the application sees a key come up if it saw it down" (motions: List<Motion>) {
   var engine = engine_in(:text), down = Set<Button>(), seen_down = Set<Button>(), has_moved = false
@@ -167,6 +168,7 @@ test "the application sees a key come up if it saw it down" (motions: List<Motio
         _ = engine.focus(field)
         has_moved = true
       }
+      :ask_for(mode) => _ = engine.set_mode(mode)
     }
   }
 }
