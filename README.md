@@ -19,7 +19,7 @@ n          show xi'an|  [1.西安] 2.西 3.洗 4.喜
 2          show 西an|  [1.按] 2.安 3.案
 :backspace show xi'an|  [1.西安] 2.西 3.洗 4.喜
 1          commit 西安, hide
-,          hide, pass through
+,          commit ，, hide
 ```
 
 ## Call it from C

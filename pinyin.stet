@@ -9,6 +9,7 @@ must not panic
 import ./core/composition { Command, Composition }
 import ./core/keys { HiddenKeys, ShiftTap }
 import ./core/line { Edit, Line }
+import ./core/marks
 import ./core/menu { PageSize }
 import ./core/phrases
 import ./core/vocabulary { Vocabulary }
@@ -233,23 +234,16 @@ export fn Engine.key(edit self, event: KeyEvent) -> Instructions {
 
   if @field is not :text { return @instructions(pass_through: true) }
 
-  is_release = event.stroke is :release
-  command = if is_release or @mode is :english {
-    none
+  is_tap = @shift_tap.record(event)
+  (commit, pass_through) = if event.stroke is :release {
+    (if is_tap { @switch_mode() } else { "" }, not @hidden_keys.has(event.code))
+  } else if @mode is :chinese {
+    @type_in_chinese(event)
   } else {
-    keys.command_for(event, not @composition.line.is_empty())
-  }
-
-  pass_through = if is_release {
-    not @hidden_keys.has(event.code)
-  } else {
-    keys.passes_through(command)
+    ("", true)
   }
 
   @hidden_keys.record(event, pass_through)
-  is_tap = @shift_tap.record(event)
-
-  commit = if is_tap { @switch_mode() } else if command is some(given) { @run(given) } else { "" }
   @instructions(commit, pass_through)
 }
 
@@ -373,6 +367,17 @@ fn Engine.view(self) -> View? { @composition.view() }
 
 fn Engine.instructions(self, take commit: Text = "", pass_through: Bool = false) -> Instructions {
   Instructions { commit, show: @view(), pass_through, mode: @mode }
+}
+
+// Acts on a press or a repeat. Returns the text to commit, and whether the key passes through.
+fn Engine.type_in_chinese(edit self, event: KeyEvent) -> (Text, Bool) {
+  is_composing = not @composition.line.is_empty()
+  command = keys.command_for(event, is_composing)
+  commit = if command is some(given) { @run(given) } else { "" }
+  match marks.typed_by(event) {
+    some(mark) => (commit + mark, false)
+    none => (commit, keys.passes_through(command))
+  }
 }
 
 // Returns the text to commit.

@@ -76,9 +76,9 @@ test written {
   "nihao"           => ""
   "nihao "          => "你好"
   "nihao  1"        => "你好 1"
-  "nihao,shijie!"   => "你好,世界!"
+  "nihao,shijie!"   => "你好，世界！"
   "nihao，"         => "你好，"
-  "celu,"           => "策略,"
+  "celu,"           => "策略，"
   "woaiC"           => "我爱C"
   "xi'an1"          => "西安"
   "nihao32"         => "尼号"
@@ -103,12 +103,12 @@ fn punctuated(typed: Str, pressed: [Key]) -> Text {
 }
 
 test punctuated {
-  "shi", [:down]             => "时,"
-  "shi", [:page_down, :down] => "式,"
-  "shi", [:down, :home]      => "时,"
-  "xi'an", [:down]           => "西an,"
-  "nihao3", [:down]          => "尼号,"
-  "niv1", []                 => "你v,"
+  "shi", [:down]             => "时，"
+  "shi", [:page_down, :down] => "式，"
+  "shi", [:down, :home]      => "时，"
+  "xi'an", [:down]           => "西an，"
+  "nihao3", [:down]          => "尼号，"
+  "niv1", []                 => "你v，"
 }
 
 test "editing keys are the application's, except while there's a line" {
@@ -250,7 +250,7 @@ test "punctuation teaches what it commits, even if letters are left" {
   desktop.write(each("shi", "shiv"))
   desktop.send(:down)
   desktop.write(",shi ")
-  expect desktop.document.ends_with(",时")
+  expect desktop.document.ends_with("，时")
 }
 
 test "a name that was put together once is offered whole, even by its initials after a restart" {
@@ -363,8 +363,8 @@ test "a tap of Shift commits the line and switches modes, as it comes up" {
 
   desktop.write(" world,")
   desktop.focus(:text)
-  desktop.write(" world,⇧")
-  expect desktop.document == "hello world, world," and desktop.indicator is :chinese
+  desktop.write(" world,⇧.")
+  expect desktop.document == "hello world, world,。" and desktop.indicator is :chinese
   expect desktop.learned().is_empty()
 }
 
@@ -446,4 +446,33 @@ test "a release is consumed in English if its press was in Chinese" {
   desktop.send(:character('n'))
   desktop.write("⇧")
   expect not desktop.send(:character('n'), :release) and desktop.document == "n"
+}
+
+test "a mark is consumed, is committed with its line, and isn't learned" {
+  var desktop = Desktop.new()
+  desktop.write("nihao")
+  expect not desktop.send(:character(',')) and desktop.document == "你好，"
+  expect not desktop.send(:character(','), :release)
+
+  for c in "shijie !^@".bytes { expect desktop.send(:character(c)) == (c == '@') }
+  expect desktop.document == "你好，世界！……@"
+  expect desktop.learned() == ["你好 1", "世界 1"]
+}
+
+test "each key has its mark in Chinese, and other punctuation stays as it is" {
+  expect written(`,.?!:;\()<>[]^_$`) == "，。？！：；、（）《》【】……——￥"
+  expect written(`⇧,.?!:;\()<>[]^_$`) == `,.?!:;\()<>[]^_$`
+  expect written(`~@#%&*-=+{}|/A`) == `~@#%&*-=+{}|/A`
+  expect written("ni@ni/") == "你@你/"
+}
+
+test "each repeat gives a mark, and a shortcut gives none" {
+  var desktop = Desktop.new()
+  desktop.write("ni")
+  expect desktop.send(:character('.'), is_shortcut: true) and desktop.document == ""
+  for stroke in [Stroke.press, :repeat, :repeat, :release] {
+    expect not desktop.send(:character('.'), stroke)
+  }
+
+  expect desktop.document == "你。。。"
 }

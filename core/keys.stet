@@ -64,7 +64,7 @@ fn command_while_composing(key: Key) -> Command? {
   }
 }
 
-// Punctuation finishes the line, but it's still the application that types it.
+// Punctuation finishes the line, but unless it has a mark, it's the application that types it.
 pub fn passes_through(command: Command?) -> Bool {
   command is none or command == :accept_and_finish
 }

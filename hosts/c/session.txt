@@ -9,7 +9,7 @@ n          show xi'an|  [1.西安] 2.西 3.洗 4.喜
 :left      show xi'a|n  [1.西安] 2.西 3.洗 4.喜
 :down      show xi'a|n  1.西安 [2.西] 3.洗 4.喜
 1          commit 西安, hide
-,          hide, pass through
+,          commit ，, hide
 f          show f|  [1.放] 2.方 3.法 4.饭 5.反
 a          show fa|  [1.法] 2.放 3.方 4.饭 5.反
 n          show fan|  [1.饭] 2.反 3.放 4.方
