@@ -9,7 +9,7 @@ must not panic
 import ./core/composition { Command, Composition }
 import ./core/keys { HiddenKeys, ShiftTap }
 import ./core/line { Edit, Line }
-import ./core/marks
+import ./core/marks { Marks }
 import ./core/menu { PageSize }
 import ./core/phrases
 import ./core/vocabulary { Vocabulary }
@@ -48,6 +48,7 @@ pub type Engine {
   field: Field,
   mode: Mode,
   shift_tap: ShiftTap,
+  marks: Marks,
 }
   // **Passwords.** Only `focus` leaves a password field, and no event there teaches anything.
   // These two are proved, though the C header lists any `every method` claim as not proved. So each
@@ -79,6 +80,7 @@ export fn Engine.new(dictionary: [u8], page_size: Int) -> Engine fails BadSetup 
     field: :no_field,
     mode: :chinese,
     shift_tap: ShiftTap.new(),
+    marks: Marks.new(),
   }
 }
 
@@ -93,6 +95,7 @@ export fn Engine.focus(edit self, field: Field) -> Instructions {
   @field = field
   _ = @composition.run(:cancel, @vocabulary)
   @shift_tap.spoil()
+  @marks = Marks.new()
 
   // The new window may have been told which keys are down, so it has to see them come up.
   @hidden_keys = HiddenKeys.new()
@@ -374,7 +377,7 @@ fn Engine.type_in_chinese(edit self, event: KeyEvent) -> (Text, Bool) {
   is_composing = not @composition.line.is_empty()
   command = keys.command_for(event, is_composing)
   commit = if command is some(given) { @run(given) } else { "" }
-  match marks.typed_by(event) {
+  match @marks.write(event, is_composing) {
     some(mark) => (commit + mark, false)
     none => (commit, keys.passes_through(command))
   }

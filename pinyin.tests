@@ -84,7 +84,7 @@ test written {
   "nihao32"         => "尼号"
   "nihao09 "        => "你好"
   "shi==-1"         => "使"
-  "1 + 2 = 3 - 'A'" => "1 + 2 = 3 - 'A'"
+  "1 + 2 = 3 - 'A'" => "1 + 2 = 3 - ‘A’"
 }
 
 test "a line that's too long for one sentence is converted as a shorter one would be" {
@@ -475,4 +475,25 @@ test "each repeat gives a mark, and a shortcut gives none" {
   }
 
   expect desktop.document == "你。。。"
+}
+
+test "quotes open and close by turns, and open again when the focus moves" {
+  var desktop = Desktop.new()
+  desktop.write(`"nihao""'xi'an '"`)
+  expect desktop.document == "“你好”“‘西安’”"
+
+  desktop.document = ""
+  desktop.write(`"'`)
+  desktop.focus(:text)
+  desktop.write(`"'`)
+  expect desktop.document == "“‘“‘"
+}
+
+test "a quote that passes through doesn't take a turn" {
+  expect written(`"'⇧"'⇧"'`) == `“‘"'”’`
+
+  var desktop = Desktop.new()
+  for c in `"'`.bytes { expect desktop.send(:character(c), is_shortcut: true) }
+  desktop.write(`"'`)
+  expect desktop.document == "“‘"
 }

@@ -126,7 +126,24 @@ test "with nothing to convert, each character reaches the application once, in o
   }
 
   document.add(press(edit engine, :enter).commit)
-  expect document == Text.of(typed.map(c => c.byte)).replace(",", "，")
+  expect document == with_marks(typed)
+}
+
+fn with_marks(typed: [Printable]) -> Text {
+  var text = "", is_in_line = false, quotes = 0
+  for c in typed {
+    if c is not :apostrophe { is_in_line = c is :letter | :vowel }
+    match c {
+      :comma => text.add("，")
+      :apostrophe if not is_in_line => {
+        text.add(if quotes % 2 == 0 { "‘" } else { "’" })
+        quotes += 1
+      }
+      else => text.push(c.byte)
+    }
+  }
+
+  text
 }
 
 table Button | key: Key {
