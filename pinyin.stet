@@ -247,6 +247,7 @@ export fn Engine.key(edit self, event: KeyEvent) -> Instructions {
   }
 
   @hidden_keys.record(event, pass_through)
+  @marks.record(event, pass_through)
   @instructions(commit, pass_through)
 }
 
@@ -388,6 +389,7 @@ fn Engine.switch_mode(edit self) -> Text {
   commit = if @composition.line.is_empty() { "" } else { @run(:finish) }
   @mode = if @mode is :chinese { :english } else { :chinese }
   @shift_tap.spoil()
+  @marks.end_number()
   commit
 }
 

@@ -497,3 +497,63 @@ test "a quote that passes through doesn't take a turn" {
   desktop.write(`"'`)
   expect desktop.document == "“‘"
 }
+
+test "all of a number passes through, even with Shift in it" {
+  var desktop = Desktop.new()
+  for c in "3.14 1,000 3".bytes { expect desktop.send(:character(c)) }
+  desktop.shift(:press)
+  desktop.write(":")
+  desktop.shift(:release)
+  desktop.write("30")
+  expect desktop.document == "3.14 1,000 3:30" and desktop.indicator is :chinese
+}
+
+test "only a point, a comma or a colon goes on with a number, and only straight after a digit" {
+  expect written("3..") == "3.。"
+  expect written("3 .") == "3 。"
+  expect written("3;9?") == "3；9？"
+  expect written("ni1.") == "你。"
+  expect written("ni0.") == "你。"
+  expect written("3⇧⇧.") == "3。"
+  expect written(`"⇧mp3⇧."`) == "“mp3。”"
+}
+
+test "a shortcut or a move of the focus ends a number" {
+  var desktop = Desktop.new()
+  desktop.write("1")
+  desktop.send(:character('5'), is_shortcut: true)
+  desktop.write(".2")
+  desktop.focus(:text)
+  desktop.write(".")
+  expect desktop.document == "1。2。"
+}
+
+test "a release, a click and asking for the current mode don't end a number" {
+  var desktop = Desktop.new()
+  desktop.write("3")
+  desktop.send(:left, :release)
+  desktop.follow(desktop.engine.click(1))
+  desktop.ask_for(:chinese)
+  expect desktop.send(:character('.'))
+
+  // The application saw the key go down, so it sees it come up.
+  expect not desktop.send(:character('.'), :repeat) and desktop.send(:character('.'), :release)
+  expect desktop.document == "3.。"
+}
+
+test "a password field has no marks and no taps" {
+  var desktop = Desktop.new()
+  desktop.focus(:password)
+  desktop.write(`a,"5⇧`)
+  expect desktop.document == `a,"5` and desktop.indicator is :chinese
+
+  desktop.focus(:text)
+  desktop.write(`."`)
+  expect desktop.document == `a,"5。“`
+
+  desktop.focus(each(Field.all))
+  desktop.shift(:press)
+  desktop.focus(:text)
+  desktop.shift(:release)
+  expect desktop.indicator is :chinese
+}
