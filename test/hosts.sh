@@ -11,11 +11,13 @@ compile() {
 work=$(mktemp -d)
 trap 'rm -r "$work"' EXIT
 
-# The second run starts from what the first one learned.
+# Each run starts from what the ones before it learned.
 compile demo
 {
   dist/demo data/sample.dict "$work/learned" "xi'an2" :backspace :left :down 1 , fangan2
   dist/demo data/sample.dict "$work/learned" fangan :password ni2 :text n :page_down :enter
+  dist/demo data/sample.dict "$work/learned" '"ni,m' :shift p3 :shift '."3.1' \
+    "xi'a2" :chinese :english :password :shift :chinese
   cat "$work/learned"
 } > "$work/session"
 diff -u hosts/c/session.txt "$work/session"

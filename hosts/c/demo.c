@@ -22,7 +22,10 @@ static const struct {
     {":home", pinyin_Key_home},           {":end", pinyin_Key_end},
     {":up", pinyin_Key_up},               {":down", pinyin_Key_down},
     {":page_up", pinyin_Key_page_up},     {":page_down", pinyin_Key_page_down},
+    {":shift", pinyin_Key_shift},
 };
+
+static pinyin_Mode indicator = pinyin_Mode_chinese;
 
 static void exit_for_file(const char *path) {
   perror(path);
@@ -125,18 +128,28 @@ static void follow(const char *event, pinyin_Instructions todo) {
   } else {
     printf("hide");
   }
-  puts(todo.pass_through ? ", pass through" : "");
+  if (todo.pass_through) printf(", pass through");
+  if (todo.mode != indicator) {
+    indicator = todo.mode;
+    printf(", now in %s", indicator == pinyin_Mode_english ? "English" : "Chinese");
+  }
+  putchar('\n');
   pinyin_drop_Instructions(&todo);
 }
 
 // A real daemon gives each key's scan code, and follows the instructions for its release too.
+// Only Shift's is printed here, since no other key acts as it comes up.
 static void tap(pinyin_Engine *engine, const char *name, pinyin_Key key) {
   pinyin_KeyEvent event = {.code = 0, .key = key, .stroke = pinyin_Stroke_press};
   follow(name, pinyin_Engine_key(engine, &event));
 
   event.stroke = pinyin_Stroke_release;
   pinyin_Instructions todo = pinyin_Engine_key(engine, &event);
-  pinyin_drop_Instructions(&todo);
+  if (key.kind == pinyin_Key_shift) {
+    follow("(release)", todo);
+  } else {
+    pinyin_drop_Instructions(&todo);
+  }
 }
 
 static void perform(pinyin_Engine *engine, const char *word) {
@@ -144,6 +157,13 @@ static void perform(pinyin_Engine *engine, const char *word) {
   if (is_password || strcmp(word, ":text") == 0) {
     pinyin_Field field = is_password ? pinyin_Field_password : pinyin_Field_text;
     follow(word, pinyin_Engine_focus(engine, field));
+    return;
+  }
+
+  bool is_english = strcmp(word, ":english") == 0;
+  if (is_english || strcmp(word, ":chinese") == 0) {
+    pinyin_Mode mode = is_english ? pinyin_Mode_english : pinyin_Mode_chinese;
+    follow(word, pinyin_Engine_set_mode(engine, mode));
     return;
   }
 
@@ -162,7 +182,9 @@ static void perform(pinyin_Engine *engine, const char *word) {
 
 int main(int count, char **arguments) {
   if (count < 3) {
-    fputs("usage: demo DICTIONARY LEARNED [ASCII | :KEY | :password | :text]...\n", stderr);
+    fputs("usage: demo DICTIONARY LEARNED "
+          "[ASCII | :KEY | :password | :text | :english | :chinese]...\n",
+          stderr);
     return 2;
   }
 

@@ -32,6 +32,36 @@ i          hide, pass through
 n          show n|  [1.你] 2.能 3.年 4.女 5.尼 >
 :page_down show n|  [1.泥] 2.拟 3.逆 4.腻 5.倪 <
 :enter     commit n, hide
+:text      hide
+"          commit “, hide
+n          show n|  [1.你] 2.能 3.年 4.女 5.尼 >
+i          show ni|  [1.你] 2.尼 3.泥 4.拟 5.逆 >
+,          commit 你，, hide
+m          show m|  [1.吗] 2.们 3.门 4.马 5.妈 >
+:shift     show m|  [1.吗] 2.们 3.门 4.马 5.妈 >, pass through
+(release)  commit m, hide, pass through, now in English
+p          hide, pass through
+3          hide, pass through
+:shift     hide, pass through
+(release)  hide, pass through, now in Chinese
+.          commit 。, hide
+"          commit ”, hide
+3          hide, pass through
+.          hide, pass through
+1          hide, pass through
+x          show x|  [1.想] 2.下 3.先 4.西 5.学 >
+i          show xi|  [1.西] 2.洗 3.喜 4.想 5.下 >
+'          show xi'|  [1.西] 2.洗 3.喜
+a          show xi'a|  [1.西安] 2.西 3.洗 4.喜
+2          show 西a|  [1.啊] 2.爱 3.按 4.安 5.案
+:chinese   show 西a|  [1.啊] 2.爱 3.按 4.安 5.案
+:english   commit 西a, hide, now in English
+:password  hide
+:shift     hide, pass through
+(release)  hide, pass through
+:chinese   hide, now in Chinese
 # phrase, pinyin, weight
 反感	fan gan	1
+你	ni	1
+西	xi	1
 西安	xi an	1
