@@ -50,6 +50,9 @@ pub type Engine {
   shift_tap: ShiftTap,
   marks: Marks,
 }
+  // **English.** There's only ever a line in Chinese, in a text field.
+  claim if @mode is :english or @field is not :text { @composition.line.is_empty() }
+
   // **Passwords.** Only `focus` leaves a password field, and no event there teaches anything.
   // These two are proved, though the C header lists any `every method` claim as not proved. So each
   // method states its own share too, and these are here for methods that are added later.
@@ -69,6 +72,8 @@ export fn Engine.new(dictionary: [u8], page_size: Int) -> Engine fails BadSetup 
   claim if succeeds {
     every code: u32 { not result.hidden_keys.has(code) }
   }
+
+  claim if succeeds { result.mode is :chinese and result.has_no_history() }
 
   size = PageSize.of(page_size) else fail :page_size
   known = Vocabulary.new(dictionary) catch bad_line { fail :dictionary(bad_line) }
@@ -91,6 +96,7 @@ export fn Engine.focus(edit self, field: Field) -> Instructions {
   claim @field == field and identical(@vocabulary, old @vocabulary)
   claim just_hides(result) and @view() is none
   claim every code: u32 { not @hidden_keys.has(code) }
+  claim @mode == old @mode and result.mode == @mode and @has_no_history()
 
   @field = field
   _ = @composition.run(:cancel, @vocabulary)
@@ -105,6 +111,29 @@ export fn Engine.focus(edit self, field: Field) -> Instructions {
 // Call this to ask for a mode, in any field. Switching to English commits an unfinished line as
 // Enter does, and asking for the current mode changes nothing.
 export fn Engine.set_mode(edit self, mode: Mode) -> Instructions {
+  claim @mode == mode and result.mode == mode and not result.pass_through
+  claim result.show == @view()
+
+  // **Switching.** The line is committed once, and each release still goes where it would have.
+  claim if mode == old @mode {
+    identical(self, old self) and result.commit == ""
+  } else {
+    has_switched(old self, self, result)
+  }
+
+  claim identical(@hidden_keys, old @hidden_keys)
+
+  // **Apostrophe.**
+  claim if result.commit != "" {
+    is_conversion_of(result.commit, (old @composition.line).typed(), "")
+  }
+
+  // **Passwords.**
+  claim @field == old @field
+  claim if @field is not :text {
+    just_hides(result) and identical(@vocabulary, old @vocabulary)
+  }
+
   commit = if mode == @mode { "" } else { @switch_mode() }
   @instructions(commit)
 }
@@ -120,8 +149,37 @@ export fn Engine.key(edit self, event: KeyEvent) -> Instructions {
       and result.show is none
   }
 
+  // **English.** The application gets every key, and nothing is shown, committed or learned.
+  claim if old @mode is :english {
+    (result.pass_through or event.stroke is :release)
+      and result.show is none
+      and has_done_nothing(old self, self, result)
+  }
+
+  // **Switching.** A tap of Shift switches modes, and no other key does.
+  spec ends_a_tap = (old @field) is :text
+    and event.stroke is :release
+    and not event.is_shortcut
+    and (old @shift_tap.code) == event.code
+  claim result.mode == @mode
+  claim if ends_a_tap { has_switched(old self, self, result) } else { @mode == old @mode }
+
+  // A tap begins with a plain press of Shift, and only outlasts its repeats and other releases.
+  claim if @field is :text {
+    every code: u32 {
+      (@shift_tap.code == code) == match event.stroke {
+        :press => event.code == code and event.key is :shift and not event.is_shortcut
+        :repeat => (old @shift_tap.code) == code and event.code == code and event.key is :shift
+        :release => (old @shift_tap.code) == code and event.code != code
+      }
+    }
+  }
+
   // **What I see.** A digit takes the candidate at its number, and Space takes the highlighted one.
-  spec is_typing = (old @field) is :text and event.stroke is not :release and not event.is_shortcut
+  spec is_typing = (old @field) is :text
+    and (old @mode) is :chinese
+    and event.stroke is not :release
+    and not event.is_shortcut
   claim if @field is :text { result.show == @view() }
   claim if result.show is some(view) { view.can_be_chosen_from() }
   claim if is_typing and event.key is :character(c) and (old self).view() is some(shown) {
@@ -129,13 +187,43 @@ export fn Engine.key(edit self, event: KeyEvent) -> Instructions {
       and (if c == ' ' { has_taken(result, shown, shown.highlighted) })
   }
 
-  // Punctuation commits the highlighted candidate in place of its letters, and then passes through.
+  // **One mark.** Punctuation commits the highlighted candidate in place of its letters. Then it
+  // either adds its mark or passes through.
   spec before = old @composition.line
+  spec mark = if is_typing { (old self).mark_for(event.key) } else { "" }
   claim if is_typing and is_punctuation(event.key) and (old self).view() is some(shown) {
-    result.pass_through
+    result.pass_through == (mark == "")
       and result.show is none
       and result.commit.bytes
-        == shown.selected() + shown.highlighted_text() + (old @composition).after_highlighted()
+        == shown.selected()
+          + shown.highlighted_text()
+          + (old @composition).after_highlighted()
+          + mark.bytes
+  }
+
+  // With no line, a mark is committed by itself, and teaches nothing.
+  claim if mark != "" and before.is_empty() {
+    not result.pass_through
+      and result.show is none
+      and result.commit == mark
+      and identical(@vocabulary, old @vocabulary)
+  }
+
+  // The application never gets both a key and its mark.
+  claim if result.pass_through and before.is_empty() { result.commit == "" }
+
+  // Only a quote that's committed takes a turn.
+  claim (@marks.is_in_double_quotes != old @marks.is_in_double_quotes) == (mark is "“" | "”")
+  claim (@marks.is_in_single_quotes != old @marks.is_in_single_quotes) == (mark is "‘" | "’")
+
+  // A number goes on from a digit that the application got, until the next key apart from Shift.
+  claim if @field is :text and not ends_a_tap {
+    @marks.is_in_number
+      == if event.stroke is :release or event.key is :shift {
+        old @marks.is_in_number
+      } else {
+        event.key is :character('0'..='9') and result.pass_through and not event.is_shortcut
+      }
   }
 
   // Enter commits the line as it stands, and so does Space if there are no candidates.
@@ -183,30 +271,34 @@ export fn Engine.key(edit self, event: KeyEvent) -> Instructions {
       and identical(@vocabulary, old @vocabulary)
   }
 
-  // With no line, no other key is taken from the application, and a shortcut never is.
+  // With no line, only a letter or a mark is taken from the application, and a shortcut never is.
   claim if event.stroke is not :release and not result.pass_through {
-    is_typing and (not before.is_empty() or event.key is :character('a'..='z'))
+    is_typing and (not before.is_empty() or event.key is :character('a'..='z') or mark != "")
   }
 
-  // Nor is a key that has no meaning here, such as Tab.
-  claim if is_typing and event.key is :other | :character(0..=0x1f | 0x7f) { result.pass_through }
+  // Nor is Shift, or a key that has no meaning here, such as Tab.
+  claim if is_typing and event.key is :shift | :other | :character(0..=0x1f | 0x7f) {
+    result.pass_through
+  }
 
   // A key that the application gets may finish the line, but doesn't edit it.
   claim if result.pass_through {
     (@composition.line == before and result.commit == "")
-      or (is_typing and @composition.line.is_empty())
+      or ((is_typing or ends_a_tap) and @composition.line.is_empty())
   }
 
-  // Only punctuation acts on both sides.
-  claim if result.pass_through and not (is_typing and is_punctuation(event.key)) {
+  // Only punctuation and a tap of Shift act on both sides.
+  claim if result.pass_through
+      and not ends_a_tap
+      and not (is_typing and is_punctuation(event.key)) {
     has_done_nothing(old self, self, result)
   }
 
   // What's committed doesn't stay in the line to be committed again.
   claim if result.commit != "" { @composition.line.is_empty() }
 
-  // A key doesn't act again as it comes up, whoever gets the release.
-  claim if event.stroke is :release { has_done_nothing(old self, self, result) }
+  // No other key acts as it comes up, whoever gets the release.
+  claim if event.stroke is :release and not ends_a_tap { has_done_nothing(old self, self, result) }
 
   // A release is only consumed if the key's press was, and all of its repeats.
   claim if @field is :text and event.stroke is :release {
@@ -232,7 +324,7 @@ export fn Engine.key(edit self, event: KeyEvent) -> Instructions {
   // **Apostrophe.** What's shown and what's committed are spelled by the letters that were typed.
   claim if result.show is some(view) { view.offers_only_readings_of(@composition.line.open) }
   claim if result.commit != "" {
-    is_conversion_of(result.commit, (old @composition.line).typed())
+    is_conversion_of(result.commit, (old @composition.line).typed(), mark)
   }
 
   if @field is not :text { return @instructions(pass_through: true) }
@@ -261,6 +353,15 @@ export fn Engine.click(edit self, number: Int) -> Instructions {
   // **One owner.** A click doesn't change who gets a key's release.
   claim identical(@hidden_keys, old @hidden_keys)
 
+  // **Switching.** It spoils a tap, and leaves the mode and the marks alone.
+  claim if @field is :text { @shift_tap.code is none }
+  claim @mode == old @mode and result.mode == @mode and @marks == old @marks
+
+  // **English.**
+  claim if @mode is :english {
+    just_hides(result) and has_done_nothing(old self, self, result)
+  }
+
   // **What I see.**
   claim if @field is :text { result.show == @view() }
   claim if result.show is some(view) { view.can_be_chosen_from() }
@@ -275,7 +376,7 @@ export fn Engine.click(edit self, number: Int) -> Instructions {
   // **Apostrophe.** What's shown and what's committed are spelled by the letters that were typed.
   claim if result.show is some(view) { view.offers_only_readings_of(@composition.line.open) }
   claim if result.commit != "" {
-    is_conversion_of(result.commit, (old @composition.line).typed())
+    is_conversion_of(result.commit, (old @composition.line).typed(), "")
   }
 
   if @field is not :text { return @instructions() }
@@ -299,6 +400,7 @@ export fn Engine.load_learned(edit self, file: [u8]) fails BadLine {
   // **One owner.** No letter is lost, and each release still goes where it would have.
   claim identical(@composition, old @composition) and identical(@hidden_keys, old @hidden_keys)
 
+  claim @mode == old @mode and @shift_tap == old @shift_tap and @marks == old @marks
   claim if fails { identical(self, old self) }
 
   @vocabulary.load_learned(file)
@@ -324,6 +426,54 @@ spec fn is_browsing(key: Key) -> Bool {
 // Any printable character that has no job in a line, which includes the capitals.
 spec fn is_punctuation(key: Key) -> Bool {
   key is :character(c) and c > ' ' and c is not 'a'..='z' | '0'..='9' | '\'' | '-' | '=' | 0x7f
+}
+
+// The mark that a key types in Chinese, or "" if it has none.
+spec fn Engine.mark_for(self, key: Key) -> Str {
+  :character(c) = key else return ""
+  match c {
+    '.' | ',' | ':' if @marks.is_in_number => ""
+    '\'' if not @composition.line.is_empty() => ""
+    '\'' => if @marks.is_in_single_quotes { "’" } else { "‘" }
+    '"' => if @marks.is_in_double_quotes { "”" } else { "“" }
+    ',' => "，"
+    '.' => "。"
+    '?' => "？"
+    '!' => "！"
+    ':' => "："
+    ';' => "；"
+    '\\' => "、"
+    '(' => "（"
+    ')' => "）"
+    '<' => "《"
+    '>' => "》"
+    '[' => "【"
+    ']' => "】"
+    '^' => "……"
+    '_' => "——"
+    '$' => "￥"
+    else => ""
+  }
+}
+
+// No tap, quotation or number is under way.
+spec fn Engine.has_no_history(self) -> Bool {
+  @shift_tap.code is none
+    and not (@marks.is_in_double_quotes or @marks.is_in_single_quotes or @marks.is_in_number)
+}
+
+// The mode has changed, and any line was committed as it stood. That ends a tap or a number, but
+// not a quotation.
+spec fn has_switched(before: Engine, after: Engine, answer: Instructions) -> Bool {
+  line = before.composition.line
+  after.mode != before.mode
+    and answer.commit.bytes == line.selected_bytes() + line.open
+    and after.composition.line.is_empty()
+    and (if line.is_empty() { has_done_nothing(before, after, answer) })
+    and after.shift_tap.code is none
+    and not after.marks.is_in_number
+    and after.marks.is_in_double_quotes == before.marks.is_in_double_quotes
+    and after.marks.is_in_single_quotes == before.marks.is_in_single_quotes
 }
 
 spec fn just_hides(answer: Instructions) -> Bool {
@@ -358,12 +508,13 @@ spec fn selects_reversibly(before: Engine, after: Engine, answer: Instructions) 
   }
 }
 
-// Whether the text is some phrases that the first letters spell, and then all the other letters.
-spec fn is_conversion_of(text: [u8], typed: [Ascii]) -> Bool {
+// Whether the text is some phrases that the first letters spell, then all the other letters, and
+// then the mark.
+spec fn is_conversion_of(text: [u8], typed: [Ascii], mark: Str) -> Bool {
   any done: Line {
     done.typed() == typed
       and done.is_spelled_as_typed()
-      and text == done.selected_bytes() + done.open
+      and text == done.selected_bytes() + done.open + mark.bytes
   }
 }
 
@@ -375,6 +526,8 @@ fn Engine.instructions(self, take commit: Text = "", pass_through: Bool = false)
 
 // Acts on a press or a repeat. Returns the text to commit, and whether the key passes through.
 fn Engine.type_in_chinese(edit self, event: KeyEvent) -> (Text, Bool) {
+  proved require @field is :text and @mode is :chinese
+
   is_composing = not @composition.line.is_empty()
   command = keys.command_for(event, is_composing)
   commit = if command is some(given) { @run(given) } else { "" }
@@ -395,6 +548,8 @@ fn Engine.switch_mode(edit self) -> Text {
 
 // Returns the text to commit. Only that teaches anything, and not what was undone or canceled.
 fn Engine.run(edit self, command: Command) -> Text {
+  proved require if command is :change(_) { @field is :text and @mode is :chinese }
+
   finished = @composition.run(command, @vocabulary) else return ""
   @vocabulary.learn(finished.selections)
   finished.text()
@@ -438,6 +593,35 @@ pub fn backspace_erases_a_new_letter(edit engine: Engine, letter: u32) -> Bool {
   _ = engine.key(press_of(:character(letter)))
   _ = engine.key(press_of(:backspace))
   engine.composition.line == before
+}
+
+// **Switching.** Holding Shift to type another key never switches, whichever comes up first.
+pub fn shift_with_a_key_keeps_the_mode(
+  edit engine: Engine,
+  shift_code: u32,
+  typed: KeyEvent,
+  lifts_shift_first: Bool,
+) -> Bool {
+  require typed.key is not :shift and typed.stroke is not :release
+  claim result
+
+  before = engine.mode
+  shift = KeyEvent { ..press_of(:shift), code: shift_code }
+  (first, second) = if lifts_shift_first { (shift, typed) } else { (typed, shift) }
+  engine.key(shift).mode == before
+    and engine.key(typed).mode == before
+    and engine.key(KeyEvent { ..first, stroke: :release }).mode == before
+    and engine.key(KeyEvent { ..second, stroke: :release }).mode == before
+}
+
+// Numbers survive: if the application got a digit, it gets the separator after it, and no mark.
+pub fn separator_follows_its_digit(edit engine: Engine, digit: u32, separator: u32) -> Bool {
+  require digit is '0'..='9' and separator is '.' | ',' | ':'
+  claim result
+
+  first = engine.key(press_of(:character(digit)))
+  second = engine.key(press_of(:character(separator)))
+  not first.pass_through or (second.pass_through and second.commit == "")
 }
 
 fn press_of(key: Key) -> KeyEvent {
