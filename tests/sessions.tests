@@ -105,6 +105,46 @@ test "a visit to a password field makes no difference afterward" (
   expect visitor.save_learned() == other.save_learned()
 }
 
+test "switching to English commits and teaches what Enter does, and nothing after that" (
+  before: List<Step>,
+  after: List<Step>,
+  is_by_tap: Bool,
+) {
+  var engine = engine_in(:text)
+  for step in before { _ = perform(edit engine, step) }
+  var other = copy engine
+
+  switched = if is_by_tap {
+    _ = press(edit engine, :shift)
+    engine.key(KeyEvent { code: 0, key: :shift, stroke: :release, is_shortcut: false })
+  } else {
+    engine.set_mode(:english)
+  }
+
+  commit = press(edit other, :enter).commit
+  expect switched == Instructions { commit, show: none, pass_through: is_by_tap, mode: :english }
+  for step in after {
+    expect perform(edit engine, step) == Instructions {
+      commit: "",
+      show: none,
+      pass_through: step is not :click(_),
+      mode: :english,
+    }
+  }
+
+  expect engine.save_learned() == other.save_learned()
+}
+
+test "a mark commits and teaches what other punctuation does" (steps: List<Step>) {
+  var engine = engine_in(:text)
+  for step in steps { _ = perform(edit engine, step) }
+  var other = copy engine
+
+  expect press(edit engine, :character('!')).commit
+    == press(edit other, :character('@')).commit + "！"
+  expect engine.save_learned() == other.save_learned()
+}
+
 table Printable | byte: Ascii {
   letter        | 'n'
   vowel         | 'i'
