@@ -2,7 +2,7 @@
 
 A pinyin composition engine for an input daemon written in C. It turns keystrokes into an editable line of syllables, ranked Chinese candidates and committed text. The daemon keeps the keyboard, the windows and the files.
 
-It splits ambiguous letters (`xian` is 先 or 西安), reads initials (`zg` is 中国), offers whole sentences, lets you select part of a line and undo that, and learns your choices and new phrases.
+It splits ambiguous letters (`xian` is 先 or 西安), reads initials (`zg` is 中国), offers whole sentences, lets you select part of a line and undo that, and learns your choices and new phrases. It writes Chinese punctuation, and a tap of Shift switches to English and back.
 
 ## Build it and try it
 
@@ -30,16 +30,20 @@ Include `pinyin.h`, and start from [hosts/c/demo.c](hosts/c/demo.c).
 |-|-|
 | `pinyin_Engine_new(dictionary, page_size)` | At the start, with the dictionary file's contents. It fails on a bad line, or a page size outside 1 to 9 |
 | `pinyin_Engine_focus(&engine, field)` | The focus moves to a `text` field, a `password` field or `no_field`. A new engine passes every key through until it's told of a text field |
-| `pinyin_Engine_key(&engine, &event)` | A key is pressed, repeats or is released. Report a repeat as `repeat`, and not as another press |
-| `pinyin_Engine_click(&engine, number)` | A candidate is clicked |
+| `pinyin_Engine_key(&engine, &event)` | A key is pressed, repeats or is released. Report a repeat as `repeat`, and not as another press. Report either Shift key as `pinyin_Key_shift`, each with its own `code` |
+| `pinyin_Engine_click(&engine, number)` | A candidate is clicked. Report any other click as number 0, so that Shift and a click isn't taken for a tap |
+| `pinyin_Engine_set_mode(&engine, mode)` | To ask for `chinese` or `english`, in any field. Asking for the current mode changes nothing |
 | `pinyin_Engine_save_learned(&engine)`, `pinyin_Engine_load_learned(&engine, file)` | To keep preferences between runs. Loading an empty file forgets them |
 | `pinyin_drop_Engine(&engine)` | At the end |
 
-`focus`, `key` and `click` return a `pinyin_Instructions`. Follow it in this order, and then free it with `pinyin_drop_Instructions`:
+`focus`, `key`, `click` and `set_mode` return a `pinyin_Instructions`. Follow it in this order, and then free it with `pinyin_drop_Instructions`:
 
 1. Insert `commit` in the application, unless it's empty.
 2. Draw `show`, or hide the window if there's none.
 3. If `pass_through` is true, send the key to the application. Otherwise it was consumed.
+4. Show `mode` in the indicator.
+
+Do that for releases too, since Shift's can commit a line.
 
 Text is UTF-8, with a size. It has no zero byte, in it or after it, and a file that has one is refused. Use an engine from one thread at a time.
 
@@ -47,7 +51,9 @@ A dictionary is UTF-8 text, like [data/sample.dict](data/sample.dict). Each line
 
 ## Keys
 
-A letter from a to z starts a line. With no line, every other key belongs to the application. With one:
+The engine starts in Chinese. In a text field, a tap of Shift by itself switches to English or back, as it comes up. Switching to English commits an unfinished line as Enter does, and then every key that's pressed passes through.
+
+In Chinese, a letter from a to z starts a line. With no line, every other key belongs to the application, unless it has a mark. With one:
 
 | Key | What it does |
 |-|-|
@@ -59,20 +65,32 @@ A letter from a to z starts a line. With no line, every other key belongs to the
 | `-`, `=`, Page Up, Page Down | Turn the page |
 | Enter | Commits the line as it stands, with its letters unconverted |
 | Escape | Drops the line |
+| A key with a mark | Commits the highlighted candidate, any letters after it, and the mark |
 | Other punctuation, a capital | Commits the highlighted candidate and any letters after it, and then passes through |
 | A shortcut, or any other key | Passes through, and leaves the line alone |
 
+These keys have marks, with or without a line:
+
+| Key | `,` | `.` | `?` | `!` | `:` | `;` | `\` | `(` | `)` | `<` | `>` | `[` | `]` | `^` | `_` | `$` |
+|-|-|-|-|-|-|-|-|-|-|-|-|-|-|-|-|-|
+| Mark | ， | 。 | ？ | ！ | ： | ； | 、 | （ | ） | 《 | 》 | 【 | 】 | …… | —— | ￥ |
+
+`"` gives “ and ” by turns, and with no line, `'` gives ‘ and ’. Straight after a digit that the application got, `.`, `,` and `:` pass through, which keeps 3.14, 1,000 and 3:30 whole. [NOTES.md](NOTES.md) has the exact rules.
+
 ## What's proved
 
-- **Keys.** Each event gets one answer, which either consumes it or passes it through. In a text field, a letter goes into the line once and is consumed, and each editing key makes its own edit once. No other press is consumed unless there's a line, and a shortcut's never is. Punctuation or a capital is the only key that both acts and passes through. A commit accounts for every letter in the line, and empties it. A release never edits, commits or teaches anything, and it's consumed only if its press and all its repeats were.
+- **Keys.** Each event gets one answer, which either consumes it or passes it through. In Chinese, in a text field, a letter goes into the line once and is consumed, and each editing key makes its own edit once. No other press is consumed unless there's a line or it has a mark, and a shortcut's or Shift's never is. Only a capital, punctuation with no mark and a tap of Shift both act and pass through. A commit accounts for every letter in the line, and empties it. A release never edits, commits or teaches anything unless it ends a tap, and it's consumed only if its press and all its repeats were.
+- **English.** Every press and repeat passes through, and no key or click shows, commits or teaches anything.
+- **Switching.** The mode changes just when Shift is tapped in a text field or the daemon asks for the other one, and all instructions report it. A switch commits the line as it stands, once, and doesn't change who gets another key's release. Holding Shift to type another key never switches, and asking for the current mode changes nothing.
+- **Marks.** In Chinese, in a text field, each key above is consumed and commits its own mark once, after any line. The exceptions are a shortcut and a number's separator, which pass through with no mark, and an apostrophe in a line. A quote's turn changes only when it's committed, or goes back to opening when the focus moves. A mark with no line teaches nothing. That one with a line isn't learned, and that a switch learns what Enter would, are only tested.
 - **Undo.** Backspace straight after a partial selection restores exactly the letters and selections from before it, and neither step commits or teaches anything. After any edits, it undoes just when the cursor is right after the selected text, or is at the end of a line that has no letter added since. It then gives back that selection's letters as they were typed. Straight after a letter, it erases only that letter. The line that's shown has the selected text and the open letters, and nothing else but spaces.
 - **Apostrophes.** Every candidate that's shown or committed, whether it's a phrase or a sentence, is spelled by the letters that it stands for, with a break between syllables at each apostrophe. The letters may be just the start of a syllable. So `xi'an` is never read as 先. That goes by the pinyin that the candidate's phrases carry. That this is the pinyin which the file gave, or which was learned, is only tested.
 - **Candidates.** A digit or a click takes the very text that the engine last showed at that number, and Space takes the highlighted one. Every candidate on a page has a digit, and one of them is highlighted. Punctuation commits the highlighted one and the letters after it, and Enter commits the line as it stands. A number with no candidate does nothing, and loading preferences doesn't reorder the page.
-- **Passwords.** Once the daemon has reported a password field, every key passes through and nothing is shown. No key or click there changes the engine at all, and only `focus` leaves it.
+- **Passwords.** Once the daemon has reported a password field, every key passes through and nothing is shown. No key or click there changes the engine at all, asking for a mode there commits and teaches nothing, and only `focus` leaves it.
 - **Files.** No phrase that's read from a file has a zero byte, and a learned file that's refused changes nothing.
 - **Crashes.** No key and no file can make the library panic. It can still run out of memory, and the enum values that C passes in are checked at run time. Either failure aborts the process unless the call is inside `pinyin_TRY`, and then that engine can't be used again. That each call ends, and how soon, is only tested.
 
-`pinyin.h` lists the two password claims on `Engine` as "stated in the Stet source, and not proved". That label is wrong: Stet's header gives it to an `every method` claim even when it's proved. `stet prove --list-claims` shows that both are proved for each method, and a method that breaks one can't be released. The header lists the same rules as proved under `focus`, `key`, `click` and `load_learned`.
+`pinyin.h` lists the two password claims on `Engine` as "stated in the Stet source, and not proved". That label is wrong: Stet's header gives it to an `every method` claim even when it's proved. `stet prove --list-claims` shows that both are proved for each method, and a method that breaks one can't be released. The header lists the same rules as proved under `focus`, `key`, `click`, `set_mode` and `load_learned`.
 
 ## What's only tested
 
