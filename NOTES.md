@@ -13,6 +13,8 @@ None.
 7. **English.** While I'm in English, the application gets every key that I press, and the engine shows, commits and learns nothing.
 8. **Switching.** Switching never loses or doubles what I typed, or leaves a key stuck down. Holding Shift to type another key never switches.
 9. **One mark.** A key that types a mark gives exactly one, Chinese or Western, never both.
+10. **Forgotten.** A phrase that I've forgotten is never saved again, unless I choose it again or load a file that has it.
+11. **Only that phrase.** Forgetting one phrase never changes what was learned for another.
 
 ## Other rules
 - The syllables are those that the dictionary uses. One of over six letters is refused, as no pinyin is that long. `lue` and `nue` are the same as `lve` and `nve`, so `lu` and `nu` begin them too.
@@ -45,3 +47,11 @@ None.
 - With a line, the mark follows the highlighted candidate and any letters after it, in the same commit. Marks are never learned.
 - `"` gives “ and ” by turns. With no line, `'` gives ‘ and ’ by turns, counted separately. Both go back to opening when the focus moves. A change of mode leaves their turns alone, and so does a quote that passes through.
 - `.`, `,` and `:` pass through when the last key pressed or repeated, apart from Shift, was a digit that passed through and wasn't a shortcut. A change of focus or mode ends this, and a click doesn't.
+
+### Forgetting
+- The daemon can have one phrase forgotten by its exact text, in any field and either mode. It goes under every pinyin, whether it was typed or loaded, even with a count of 0. Its parts and longer phrases keep their counts, and the dictionary never changes.
+- For text that hasn't been learned, the answer is no and nothing changes. That includes empty text, bytes that aren't UTF-8, and a phrase that has only been selected in the unfinished line.
+- It takes effect at once, so an unfinished line's candidates are ranked again, and the answer says what to draw. If that changes the list, the highlight goes back to the first candidate. The letters, the cursor and the selections stay.
+- A selection made before a phrase was forgotten is still committed, but doesn't teach that phrase, alone or joined to the selections before it. The line teaches all else that it would have, including a longer phrase.
+- Choosing the phrase afterward teaches it afresh, with a count of one. So does choosing a sentence that has it as a word, or making the last of the selections that form it.
+- Forgetting commits nothing, and leaves the mode, the quotes' turns, a number and a tap of Shift alone.
