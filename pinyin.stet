@@ -57,7 +57,7 @@ pub type Engine {
   // These two are proved, though the C header lists any `every method` claim as not proved. So each
   // method states its own share too, and these are here for methods that are added later.
   claim every pub method except [focus] { @field == old @field }
-  claim every pub method except [load_learned] {
+  claim every pub method except [load_learned, forget] {
     if old @field is :password { identical(@vocabulary, old @vocabulary) }
   }
 
@@ -405,6 +405,10 @@ export fn Engine.load_learned(edit self, file: [u8]) fails BadLine {
 
   @vocabulary.load_learned(file)
 }
+
+// Forgets all that was learned for exactly this text, in any field and either mode. Returns whether
+// there was anything to forget.
+export fn Engine.forget(edit self, text: [u8]) -> Bool { @vocabulary.forget(text) }
 
 spec fn edit_by(key: Key) -> Edit? {
   match key {

@@ -557,3 +557,87 @@ test "a password field has no marks and no taps" {
   desktop.shift(:release)
   expect desktop.indicator is :chinese
 }
+
+fn Desktop.forget(edit self, text: [u8]) -> Bool { @engine.forget(text) }
+
+// Returns each phrase in a save, with its count.
+fn Desktop.saved(self) -> List<Text> {
+  phrases.parse(@engine.save_learned()).map(phrase => "{phrase.text} {phrase.weight}")
+}
+
+fn Desktop.page(self) -> Text { @window.map(view => view.candidates.join(" ")) else "hidden" }
+
+test "a forgotten phrase is no longer saved or offered, and its parts are" {
+  var desktop = Desktop.new()
+  desktop.write("nihao32nihao")
+  expect desktop.document == "尼号" and desktop.page() == "尼号 你好 尼 你 泥"
+
+  desktop.send(:escape)
+  expect desktop.forget("尼号")
+  expect desktop.saved() == ["号 1", "尼 1"]
+  desktop.write("nihao")
+  expect desktop.page() == "你好 尼 你 泥 拟"
+}
+
+test "forgetting a part keeps the longer phrase, and can only be done once" {
+  var desktop = Desktop.new()
+  desktop.write("nihao32")
+  expect desktop.forget("尼")
+  expect not desktop.forget("尼")
+  expect desktop.saved() == ["号 1", "尼号 1"]
+  desktop.write("nihao")
+  expect desktop.page() == "尼号 你好 你 尼 泥"
+}
+
+test "there's nothing to forget for text that wasn't learned" {
+  var desktop = Desktop.new()
+  desktop.write("shi2")
+  for text in ["你好", "", "时 ", "时\u{0}", "shi"] { expect not desktop.forget(text) }
+  expect not desktop.forget([0xff])
+  expect not desktop.forget("时".bytes[..2])
+  expect desktop.saved() == ["时 1"]
+  desktop.write("nihao ")
+  expect desktop.document == "时你好"
+}
+
+test "a phrase that was loaded is forgotten under every pinyin" {
+  var desktop = Desktop.new()
+  desktop.engine.load_learned("地\tde\t3\n地\tdi\t2\n时\tshi\t4\n")
+  expect desktop.forget("地")
+  expect desktop.saved() == ["时 4"]
+}
+
+test "choosing a forgotten phrase teaches it afresh" {
+  var desktop = Desktop.new()
+  desktop.write("shi2shi1shi1")
+  expect desktop.forget("时")
+  desktop.write("shi")
+  expect desktop.page() == "是 时 事 十 市"
+  desktop.write("2")
+  expect desktop.document == "时时时时" and desktop.saved() == ["时 1"]
+}
+
+test "forgetting works in English and a password field, and keeps the mode and a quote's turn" {
+  var desktop = Desktop.new()
+  desktop.write(`nihao32"`)
+  expect desktop.forget("尼号")
+  desktop.write(`"`)
+
+  desktop.ask_for(:english)
+  desktop.focus(each(Field.password, :no_field))
+  expect desktop.forget("尼")
+  expect desktop.saved() == ["号 1"] and desktop.window is none and desktop.indicator is :english
+  desktop.focus(:text)
+  expect desktop.document == "尼号“”" and desktop.indicator is :english
+}
+
+test "forgetting doesn't end a number or spoil a tap" {
+  var desktop = Desktop.new()
+  desktop.write("nihao323")
+  expect desktop.forget("尼")
+  desktop.write(".")
+  desktop.shift(:press)
+  expect desktop.forget("号")
+  desktop.shift(:release)
+  expect desktop.document == "尼号3." and desktop.indicator is :english
+}

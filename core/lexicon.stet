@@ -35,6 +35,16 @@ pub fn Lexicon.count_use(edit self, text: Str, spelling: Str) {
   @phrases.insert(at, Phrase { text, spelling, weight: 1 })
 }
 
+// Removes the phrases with this text, however they're spelled. Returns whether there were any.
+pub fn Lexicon.remove(edit self, text: [u8]) -> Bool {
+  if not @phrases.any(phrase => phrase.text.bytes == text) { return false }
+  @phrases.retain(phrase => phrase.text.bytes != text)
+
+  // Subtracting wouldn't do, since a huge weight rounds the small ones out of the total.
+  @total_weight = @phrases.sum(phrase => F64(phrase.weight))
+  true
+}
+
 // The phrases whose spellings begin with `prefix`.
 pub type Branch { phrases: [Phrase], pub readonly prefix: [u8] }
   claim is_in_order(@phrases)

@@ -44,3 +44,11 @@ test "the largest weight doesn't overflow" {
   lexicon.count_use("西", "xi ")
   expect lexicon.phrases[0].weight == Int.max_value()
 }
+
+test "removing a phrase leaves the others' total, whatever its weight was" {
+  kept = Phrase { text: "洗", spelling: "xi ", weight: 3 }
+  weight = each(0, 1, Int.max_value())
+  var lexicon = Lexicon.new([Phrase { text: "西", spelling: "xi ", weight }, kept])
+  expect lexicon.remove("西")
+  expect lexicon.phrases == [kept] and lexicon.total_weight == 3.0
+}

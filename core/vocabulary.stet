@@ -32,6 +32,9 @@ pub fn Vocabulary.learn(edit self, selections: [Selection]) {
   }
 }
 
+// Returns whether the text had been learned.
+pub fn Vocabulary.forget(edit self, text: [u8]) -> Bool { @learned.remove(text) }
+
 pub fn Vocabulary.save_learned(self) -> Text { phrases.format(@learned.phrases) }
 
 pub fn Vocabulary.load_learned(edit self, file: [u8]) fails BadLine {
