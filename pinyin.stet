@@ -33,6 +33,13 @@ pub data Instructions {
   mode: Mode,
 }
 
+pub data Forgetting {
+  // Whether there was anything to forget.
+  was_learned: Bool,
+  // The candidates may have changed, so the daemon has to follow these.
+  instructions: Instructions,
+}
+
 // In English, every press and repeat passes through.
 pub type Mode = chinese | english
 
@@ -406,9 +413,13 @@ export fn Engine.load_learned(edit self, file: [u8]) fails BadLine {
   @vocabulary.load_learned(file)
 }
 
-// Forgets all that was learned for exactly this text, in any field and either mode. Returns whether
-// there was anything to forget.
-export fn Engine.forget(edit self, text: [u8]) -> Bool { @vocabulary.forget(text) }
+// Forgets all that was learned for exactly this text, in any field and either mode. That takes
+// effect at once, so an unfinished line's candidates are ranked again.
+export fn Engine.forget(edit self, text: [u8]) -> Forgetting {
+  was_learned = @vocabulary.forget(text)
+  if was_learned { @composition.forget(@vocabulary) }
+  Forgetting { was_learned, instructions: @instructions() }
+}
 
 spec fn edit_by(key: Key) -> Edit? {
   match key {

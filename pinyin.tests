@@ -558,7 +558,11 @@ test "a password field has no marks and no taps" {
   expect desktop.indicator is :chinese
 }
 
-fn Desktop.forget(edit self, text: [u8]) -> Bool { @engine.forget(text) }
+fn Desktop.forget(edit self, text: [u8]) -> Bool {
+  answer = @engine.forget(text)
+  @follow(answer.instructions)
+  answer.was_learned
+}
 
 // Returns each phrase in a save, with its count.
 fn Desktop.saved(self) -> List<Text> {
@@ -640,4 +644,36 @@ test "forgetting doesn't end a number or spoil a tap" {
   expect desktop.forget("号")
   desktop.shift(:release)
   expect desktop.document == "尼号3." and desktop.indicator is :english
+}
+
+test "a phrase that's on the screen goes at once, and a digit takes what's shown in its place" {
+  var desktop = Desktop.new()
+  desktop.write("nihao32nihao")
+  for key in [Key.left, :page_down] { desktop.send(key) }
+  expect desktop.forget("尼号")
+
+  view = try desktop.window
+  expect view.line == "ni hao" and view.cursor == 5 and view.highlighted == 1
+  expect desktop.page() == "你好 尼 你 泥 拟"
+  desktop.write("1")
+  expect desktop.document == "尼号你好" and desktop.saved() == ["号 1", "尼 1", "你好 1"]
+}
+
+test "forgetting keeps the page and the highlight if the list doesn't change" {
+  var desktop = Desktop.new()
+  desktop.write("nihao32shi=")
+  desktop.send(:down)
+  shown = try desktop.window
+  expect desktop.forget("尼号") and desktop.window == shown
+  expect not desktop.forget("式") and desktop.window == shown
+}
+
+test "a sentence with a forgotten phrase's text only teaches its own words" {
+  var desktop = Desktop.new()
+  desktop.engine.load_learned("我爱\two ai\t9")
+  desktop.write("woai")
+  shown = try desktop.window
+  expect desktop.forget("我爱") and desktop.window == shown
+  desktop.write(" ")
+  expect desktop.document == "我爱" and desktop.saved() == ["爱 1", "我 1"]
 }

@@ -6,8 +6,8 @@ import ./ranking { Candidate }
 import ./syllables { Splits }
 import ./vocabulary { Vocabulary }
 
-// The menu is only ranked when the line changes. Showing and choosing both read it as it stands, so
-// nothing can reorder it between the two.
+// The menu is only ranked when the line changes or a phrase is forgotten, and is then shown again.
+// Showing and choosing both read it as it stands, so nothing can reorder it between the two.
 pub type Composition { pub readonly line: Line, splits: Splits, menu: Menu }
   // **Apostrophe.** The candidates are for the letters as they are now, whatever has been edited.
   claim every candidate in @menu.candidates { candidate.reads(@line.open, 0) }
@@ -137,6 +137,12 @@ pub fn Composition.run(edit self, command: Command, vocabulary: Vocabulary) -> L
   }
 
   finished
+}
+
+// Call this once the vocabulary has forgotten a phrase.
+pub fn Composition.forget(edit self, vocabulary: Vocabulary) {
+  @splits = vocabulary.syllabary.split(@line.open)
+  @menu.refill(ranking.rank(@splits, vocabulary.dictionary, vocabulary.learned))
 }
 
 spec fn Composition.chosen_by(self, command: Command) -> [u8]? {

@@ -17,6 +17,12 @@ pub fn Menu.new(take candidates: List<Candidate>, page_size: PageSize) -> Menu {
   Menu { candidates, page_size, highlighted: 0 }
 }
 
+// The highlight goes back to the first candidate, unless the list looks just as it did.
+pub fn Menu.refill(edit self, take candidates: List<Candidate>) {
+  looks_the_same = candidates.map(each => each.text) == @candidates.map(each => each.text)
+  (@highlighted, @candidates) = (if looks_the_same { @highlighted } else { 0 }, candidates)
+}
+
 pub fn Menu.page(self) -> [Candidate] { @candidates[@page_start()..].first_items(@page_size) }
 
 pub fn Menu.numbered(self, number: Int) -> read Candidate? {
