@@ -417,7 +417,7 @@ export fn Engine.load_learned(edit self, file: [u8]) fails BadLine {
 // effect at once, so an unfinished line's candidates are ranked again.
 export fn Engine.forget(edit self, text: [u8]) -> Forgetting {
   was_learned = @vocabulary.forget(text)
-  if was_learned { @composition.forget(@vocabulary) }
+  if was_learned { @composition.forget(text, @vocabulary) }
   Forgetting { was_learned, instructions: @instructions() }
 }
 

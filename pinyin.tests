@@ -677,3 +677,65 @@ test "a sentence with a forgotten phrase's text only teaches its own words" {
   desktop.write(" ")
   expect desktop.document == "我爱" and desktop.saved() == ["爱 1", "我 1"]
 }
+
+test "a selection from before a phrase was forgotten is committed, but doesn't teach it again" {
+  var desktop = Desktop.new()
+  desktop.write("nihao32nihao3")
+  expect desktop.forget("尼")
+  expect (try desktop.window).line == "尼hao"
+  if each(true, false) { desktop.send(:enter) } else { desktop.write("⇧") }
+  expect desktop.document == "尼号尼hao" and desktop.saved() == ["号 1", "尼号 1"]
+}
+
+test "a line with a forgotten selection still teaches its other phrases" {
+  var desktop = Desktop.new()
+  desktop.write("nihao32nihao3")
+  expect desktop.forget("尼")
+  desktop.write(each("1", " ", ","))
+  expect desktop.document.starts_with("尼号尼号") and desktop.saved() == ["号 2", "尼号 2"]
+}
+
+test "a sentence that was selected teaches its words, apart from one that's forgotten since" {
+  var desktop = Desktop.new()
+  desktop.write("wo1woaiv ")
+  expect desktop.forget("我")
+  desktop.send(:enter)
+  expect desktop.document == "我我爱v" and desktop.saved() == ["爱 1"]
+}
+
+fn Desktop.choose(edit self, text: Str) {
+  at = (@window else panic("no window")).candidates.find(text) else panic("not on the page")
+  @follow(@engine.click(at + 1))
+}
+
+// After 尼号 is learned, this types some letters, takes each step and presses Enter. A step forgets
+// a phrase (-), undoes a selection (<) or chooses a candidate.
+fn saved_after(letters: Str, steps: Str) -> Text {
+  var desktop = Desktop.new()
+  desktop.write("nihao32{letters}")
+  for step in steps.words() {
+    if step.strip_prefix("-") is some(text) {
+      _ = desktop.forget(text)
+    } else if step == "<" {
+      desktop.send(:backspace)
+    } else {
+      desktop.choose(step)
+    }
+  }
+
+  desktop.send(:enter)
+  desktop.saved().join(", ")
+}
+
+test saved_after {
+  "nihaoma", "尼 号 -尼号"         => "号 2, 尼 2"
+  "nihaoma", "尼 号 -尼 -号 -尼号" => ""
+  "nihaomav", "尼 号 吗 -尼号 <"   => "号 2, 尼 2"
+  "nihaomav", "尼 号 -尼号 吗 <"   => "号 2, 尼 2"
+  "nihaoma", "尼 号 -尼号 吗"      => "号 2, 吗 1, 尼 2, 尼号吗 1"
+  "nihaoma", "尼 号 -尼号 < 号"    => "号 2, 尼 2, 尼号 1"
+  "nihao", "尼 -尼号 号"           => "号 2, 尼 2, 尼号 1"
+  "nihao", "尼 -尼 < 尼"           => "号 1, 尼 1, 尼号 1"
+  "nini", "尼 -尼 尼"              => "号 1, 尼 1, 尼号 1, 尼尼 1"
+  "nihao", "你 -你"                => "号 1, 尼 1, 你 1, 尼号 1"
+}

@@ -140,7 +140,8 @@ pub fn Composition.run(edit self, command: Command, vocabulary: Vocabulary) -> L
 }
 
 // Call this once the vocabulary has forgotten a phrase.
-pub fn Composition.forget(edit self, vocabulary: Vocabulary) {
+pub fn Composition.forget(edit self, text: [u8], vocabulary: Vocabulary) {
+  @line.forget(text)
   @splits = vocabulary.syllabary.split(@line.open)
   @menu.refill(ranking.rank(@splits, vocabulary.dictionary, vocabulary.learned))
 }

@@ -12,6 +12,8 @@ pub data Selection {
   letters: List<Ascii>,
   // Those letters' depths, for when it's undone.
   depths: List<Size>,
+  // The phrases that were forgotten after it was made, which it mustn't teach again.
+  forgotten: List<List<u8>> = [],
 } where depths.size == letters.size
 
 // The cursor is a position in the open letters.
@@ -173,6 +175,13 @@ pub fn Line.select(edit self, candidate: Candidate) {
   })
 
   (@cursor, @open, @depths) = (rest.size, rest, copy @depths[candidate.covered..])
+}
+
+pub fn Line.forget(edit self, text: [u8]) {
+  @selections = @selections.map(selection => Selection {
+    ..selection,
+    forgotten: selection.forgotten + [copy text],
+  })
 }
 
 // Backspace takes back the latest step, so it erases the letters that were added after a selection

@@ -21,14 +21,23 @@ pub fn Vocabulary.new(dictionary_file: [u8]) -> Vocabulary fails BadLine {
 }
 
 // Learns from a committed line. One that took several selections, as a name does, also becomes a
-// phrase of its own.
+// phrase of its own, which counts as chosen when the last of them was made.
 pub fn Vocabulary.learn(edit self, selections: [Selection]) {
-  words = selections.flat_map(selection => selection.words)
-  for word in words { @learned.count_use(word.text, word.spelling) }
+  for selection in selections {
+    for word in selection.words {
+      if not selection.forgotten.has(word.text.bytes) {
+        @learned.count_use(word.text, word.spelling)
+      }
+    }
+  }
 
+  words = selections.flat_map(selection => selection.words)
+  text = words.map(word => word.text).join("")
   spelling = words.map(word => word.spelling).join("")
-  if selections.size > 1 and spelling.words().count() <= max_coined_syllables {
-    @learned.count_use(words.map(word => word.text).join(""), spelling)
+  if selections.size > 1
+      and spelling.words().count() <= max_coined_syllables
+      and not selections[selections.size - 1].forgotten.has(text.bytes) {
+    @learned.count_use(text, spelling)
   }
 }
 

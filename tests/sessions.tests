@@ -43,6 +43,13 @@ fn perform(edit engine: Engine, step: Step) -> Instructions {
   }
 }
 
+// Picks a saved phrase. The file's heading stands for text that wasn't learned.
+fn learned_text(engine: Engine, number: Number) -> Text {
+  saved = engine.save_learned()
+  lines = saved.lines()
+  lines[number % lines.size].cut('\t').0
+}
+
 fn selected(view: View) -> Str { view.line[..view.selected_size] }
 fn open_letters(view: View) -> Text { view.line[view.selected_size..].replace(" ", "") }
 
@@ -55,11 +62,15 @@ fn displayed_choice(view: View, step: Step) -> Text? {
 }
 
 test "a choice takes what was displayed, and Backspace undoes a partial one" (
-  steps: List<Step>,
+  steps: List<(Number?, Step)>,
   page_size: PageSize,
 ) {
   var engine = engine_in(:text, page_size), window: View? = none
-  for step in steps {
+  for (to_forget, step) in steps {
+    if to_forget is some(number) {
+      window = engine.forget(learned_text(engine, number)).instructions.show
+    }
+
     answer = perform(edit engine, step)
     if window is some(before) and displayed_choice(before, step) is some(chosen) {
       expect not answer.pass_through
@@ -142,6 +153,48 @@ test "a mark commits and teaches what other punctuation does" (steps: List<Step>
 
   expect press(edit engine, :character('!')).commit
     == press(edit other, :character('@')).commit + "！"
+  expect engine.save_learned() == other.save_learned()
+}
+
+test "forgetting a phrase is like loading a file with its lines taken out" (
+  before: List<Step>,
+  number: Number,
+  after: List<Step>,
+) {
+  var engine = engine_in(:text)
+  engine.load_learned("尼\tni\t3\n尼\txi\t2\n尼号\tni hao\t900\n时\tshi\t0")
+  for step in before + [Step.press(:enter)] { _ = perform(edit engine, step) }
+
+  text = learned_text(engine, number)
+  saved = engine.save_learned()
+  kept = saved.lines().filter(line => not line.starts_with("{text}\t"))
+  var other = copy engine
+  other.load_learned(kept.join("\n"))
+
+  expect engine.forget(text).was_learned == (kept.size < saved.lines().size)
+  for step in after {
+    expect perform(edit engine, step) == perform(edit other, step)
+  }
+
+  expect engine.save_learned() == other.save_learned()
+}
+
+test "forgetting in the middle of a line leaves what forgetting after it would" (
+  choices: List<(Letters, Number)>,
+  number: Number,
+) {
+  // The stray v keeps the line open. It's typed twice, so that its selections have been learned.
+  line = choices.map(choice => Step.write(choice.0))
+    + [Step.write(:v)]
+    + choices.map(choice => Step.click(choice.1 % 3 + 1))
+  var engine = engine_in(:text)
+  for step in line + [Step.press(:enter)] + line { _ = perform(edit engine, step) }
+
+  text = learned_text(engine, number)
+  var other = copy engine
+  was_learned = engine.forget(text).was_learned
+  expect press(edit engine, :enter) == press(edit other, :enter)
+  expect other.forget(text).was_learned == was_learned
   expect engine.save_learned() == other.save_learned()
 }
 
