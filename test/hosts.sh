@@ -19,6 +19,9 @@ compile demo
   dist/demo data/sample.dict "$work/learned" '"ni,m' :shift p3 :shift '."3.1' \
     "xi'a2" :chinese :english :password :shift :chinese
   cat "$work/learned"
+  dist/demo data/sample.dict "$work/learned" fangan :forget=反感 1 :forget=反感 :forget= \
+    ":forget=$(printf '\377')" :password :forget=西
+  cat "$work/learned"
 } > "$work/session"
 diff -u hosts/c/session.txt "$work/session"
 

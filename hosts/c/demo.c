@@ -152,6 +152,12 @@ static void tap(pinyin_Engine *engine, const char *name, pinyin_Key key) {
   }
 }
 
+static void forget(pinyin_Engine *engine, const char *phrase) {
+  pinyin_Bytes text = {(const uint8_t *)phrase, strlen(phrase)};
+  pinyin_Forgetting answer = pinyin_Engine_forget(engine, text);
+  follow(answer.was_learned ? ":forget    yes, " : ":forget    no, ", answer.instructions);
+}
+
 static void perform(pinyin_Engine *engine, const char *word) {
   bool is_password = strcmp(word, ":password") == 0;
   if (is_password || strcmp(word, ":text") == 0) {
@@ -164,6 +170,12 @@ static void perform(pinyin_Engine *engine, const char *word) {
   if (is_english || strcmp(word, ":chinese") == 0) {
     pinyin_Mode mode = is_english ? pinyin_Mode_english : pinyin_Mode_chinese;
     follow(word, pinyin_Engine_set_mode(engine, mode));
+    return;
+  }
+
+  static const char forget_prefix[] = ":forget=";
+  if (strncmp(word, forget_prefix, strlen(forget_prefix)) == 0) {
+    forget(engine, word + strlen(forget_prefix));
     return;
   }
 
@@ -183,7 +195,7 @@ static void perform(pinyin_Engine *engine, const char *word) {
 int main(int count, char **arguments) {
   if (count < 3) {
     fputs("usage: demo DICTIONARY LEARNED "
-          "[ASCII | :KEY | :password | :text | :english | :chinese]...\n",
+          "[ASCII | :KEY | :password | :text | :english | :chinese | :forget=PHRASE]...\n",
           stderr);
     return 2;
   }

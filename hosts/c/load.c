@@ -162,11 +162,32 @@ static void test_saving(void) {
   pinyin_drop_Text(&again);
 }
 
+static void test_forgetting(void) {
+  char *data;
+  size_t size;
+  FILE *file = open_memstream(&data, &size);
+  for (int i = 0; i < phrase_count; i++) fprintf(file, "字%d\t%s\t1\n", i, random_syllable());
+  fclose(file);
+  pinyin_Bytes learned = {(uint8_t *)data, size};
+  CHECK(pinyin_Engine_load_learned(&engine, learned).kind == pinyin_NothingOrBadLine_ok);
+  free(data);
+
+  pinyin_Bytes text = {(const uint8_t *)"字7", strlen("字7")};
+  double start = now_ms();
+  pinyin_Forgetting first = pinyin_Engine_forget(&engine, text);
+  printf("one of %d learned phrases: forgotten in %.0f ms\n", phrase_count, now_ms() - start);
+  pinyin_Forgetting again = pinyin_Engine_forget(&engine, text);
+  CHECK(first.was_learned && !again.was_learned);
+  pinyin_drop_Forgetting(&first);
+  pinyin_drop_Forgetting(&again);
+}
+
 int main(void) {
   start_engine();
   test_sentences();
   test_stuck_key();
   test_random_keys();
   test_saving();
+  test_forgetting();
   pinyin_drop_Engine(&engine);
 }

@@ -65,3 +65,21 @@ a          show xi'a|  [1.西安] 2.西 3.洗 4.喜
 你	ni	1
 西	xi	1
 西安	xi an	1
+:text      hide
+f          show f|  [1.放] 2.方 3.法 4.饭 5.反
+a          show fa|  [1.法] 2.放 3.方 4.饭 5.反
+n          show fan|  [1.饭] 2.反 3.放 4.方
+g          show fang|  [1.放] 2.方
+a          show fang a|  [1.方案] 2.放 3.方
+n          show fan gan|  [1.反感] 2.方案 3.放 4.方 5.饭 >
+:forget    yes, show fang an|  [1.方案] 2.反感 3.放 4.方 5.饭 >
+1          commit 方案, hide
+:forget    no, hide
+:forget    no, hide
+:forget    no, hide
+:password  hide
+:forget    yes, hide
+# phrase, pinyin, weight
+方案	fang an	1
+你	ni	1
+西安	xi an	1
