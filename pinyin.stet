@@ -8,7 +8,7 @@ must not panic
 
 import ./core/composition { Command, Composition }
 import ./core/keys { HiddenKeys, ShiftTap }
-import ./core/line { Edit, Line }
+import ./core/line { Edit, Line, have_chosen }
 import ./core/marks { Marks }
 import ./core/menu { PageSize }
 import ./core/phrases
@@ -66,6 +66,14 @@ pub type Engine {
   claim every pub method except [focus] { @field == old @field }
   claim every pub method except [load_learned, forget] {
     if old @field is :password { identical(@vocabulary, old @vocabulary) }
+  }
+
+  // **Forgotten.** Only a file or a choice brings a phrase back. `key` and `click` say which
+  // choices.
+  claim every pub method except [load_learned, key, click] {
+    every text: List<u8> {
+      if @remembers(text) { (old self).remembers(text) }
+    }
   }
 
 // Makes an engine from the contents of a dictionary file, which it doesn't need afterward. A page
@@ -334,6 +342,13 @@ export fn Engine.key(edit self, event: KeyEvent) -> Instructions {
     is_conversion_of(result.commit, (old @composition.line).typed(), mark)
   }
 
+  // **Forgotten.** A phrase only comes back by a key that chooses it.
+  claim every text: List<u8> {
+    if @remembers(text) and not (old self).remembers(text) {
+      is_typing and (old self).is_chosen_by(event.key, text)
+    }
+  }
+
   if @field is not :text { return @instructions(pass_through: true) }
 
   is_tap = @shift_tap.record(event)
@@ -386,6 +401,13 @@ export fn Engine.click(edit self, number: Int) -> Instructions {
     is_conversion_of(result.commit, (old @composition.line).typed(), "")
   }
 
+  // **Forgotten.** A phrase only comes back by a click that chooses it.
+  claim every text: List<u8> {
+    if @remembers(text) and not (old self).remembers(text) {
+      (old @composition).offers_at(number, text)
+    }
+  }
+
   if @field is not :text { return @instructions() }
   @shift_tap.spoil()
   commit = @run(:choose(number))
@@ -416,6 +438,35 @@ export fn Engine.load_learned(edit self, file: [u8]) fails BadLine {
 // Forgets all that was learned for exactly this text, in any field and either mode. That takes
 // effect at once, so an unfinished line's candidates are ranked again.
 export fn Engine.forget(edit self, text: [u8]) -> Forgetting {
+  claim result.was_learned == (old @vocabulary.learned).has(text)
+
+  // **Forgotten.**
+  claim if result.was_learned { not @remembers(text) } else { identical(self, old self) }
+
+  // **Only that phrase.** The others keep their pinyin, their counts and their order.
+  claim @vocabulary.learned.phrases
+    == (old @vocabulary.learned.phrases).filter(phrase => phrase.text.bytes != text)
+  claim identical(@vocabulary.dictionary, old @vocabulary.dictionary)
+    and identical(@vocabulary.syllabary, old @vocabulary.syllabary)
+
+  // **What I see.** The daemon is given the page that the next choice is made from.
+  claim result.instructions.show == @view()
+  claim if result.instructions.show is some(view) {
+    view.can_be_chosen_from() and view.offers_only_readings_of(@composition.line.open)
+  }
+
+  // **Passwords.**
+  claim @field == old @field
+  claim if @field is not :text or @mode is :english { just_hides(result.instructions) }
+
+  // **One owner.** No letter is lost, and each release still goes where it would have.
+  claim if result.was_learned { @composition.line.has_forgotten(old @composition.line, text) }
+  claim identical(@hidden_keys, old @hidden_keys)
+
+  claim result.instructions.commit == "" and not result.instructions.pass_through
+  claim @mode == old @mode and result.instructions.mode == @mode
+  claim @shift_tap == old @shift_tap and @marks == old @marks
+
   was_learned = @vocabulary.forget(text)
   if was_learned { @composition.forget(text, @vocabulary) }
   Forgetting { was_learned, instructions: @instructions() }
@@ -469,6 +520,17 @@ spec fn Engine.mark_for(self, key: Key) -> Str {
     '$' => "￥"
     else => ""
   }
+}
+
+// Whether the text has been learned, or committing the line as it stands could teach it.
+spec fn Engine.remembers(self, text: [u8]) -> Bool {
+  @vocabulary.learned.has(text) or have_chosen(@composition.line.selections, text)
+}
+
+spec fn Engine.is_chosen_by(self, key: Key, text: [u8]) -> Bool {
+  :character(c) = key else return false
+  if c is '1'..='9' { return @composition.offers_at(c - '0', text) }
+  (c == ' ' or is_punctuation(key)) and @composition.offers_highlighted(text)
 }
 
 // No tap, quotation or number is under way.

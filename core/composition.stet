@@ -1,6 +1,6 @@
 // A line with its candidates: what the user can do to them, and how they look.
 
-import ./line { Edit, Line }
+import ./line { Edit, Line, forms, have_chosen }
 import ./menu { Menu, Move, PageSize }
 import ./ranking { Candidate }
 import ./syllables { Splits }
@@ -103,6 +103,16 @@ pub fn Composition.run(edit self, command: Command, vocabulary: Vocabulary) -> L
       and done.open == (old self).after_highlighted()
   }
 
+  claim every text: List<u8> {
+    if have_chosen((result else @line).selections, text) {
+      have_chosen((old @line).selections, text) or match command {
+        :choose(number) => (old self).offers_at(number, text)
+        :accept | :accept_and_finish => (old self).offers_highlighted(text)
+        else => false
+      }
+    }
+  }
+
   var line = copy @line
   highlighted = @menu.numbered(@menu.highlighted_number())
   is_finished = match command {
@@ -154,6 +164,15 @@ spec fn Composition.chosen_by(self, command: Command) -> [u8]? {
   }
 
   if 1 <= number <= @menu.page().size { @menu.page()[number - 1].text.bytes } else { none }
+}
+
+// Whether taking the candidate at this number would be choosing the text.
+pub spec fn Composition.offers_at(self, number: Int, text: [u8]) -> Bool {
+  @menu.page().get(number - 1) is some(candidate) and forms(@line.selections, candidate.words, text)
+}
+
+pub spec fn Composition.offers_highlighted(self, text: [u8]) -> Bool {
+  @offers_at(@menu.highlighted_number(), text)
 }
 
 // The open letters that the highlighted candidate doesn't stand for.

@@ -16,9 +16,16 @@ pub fn Lexicon.new(take unsorted: List<Phrase>) -> Lexicon {
   Lexicon { phrases: sorted, total_weight }
 }
 
+pub spec fn Lexicon.has(self, text: [u8]) -> Bool {
+  any phrase in @phrases { phrase.text.bytes == text }
+}
+
 // Adds 1 to a phrase's weight, or adds the phrase if it's new.
 pub fn Lexicon.count_use(edit self, text: Str, spelling: Str) {
   require is_terminated(spelling)
+  claim every other: List<u8> {
+    if @has(other) { (old self).has(other) or other == text.bytes }
+  }
 
   var at = @phrases.partition_point(phrase => phrase.spelling < spelling)
   @total_weight += 1.0

@@ -16,6 +16,23 @@ pub data Selection {
   forgotten: List<List<u8>> = [],
 } where depths.size == letters.size
 
+// Whether choosing these words is choosing the text. It's one of them, or they complete it.
+pub spec fn forms(earlier: [Selection], words: [Phrase], text: [u8]) -> Bool {
+  (any word in words { word.text.bytes == text })
+    or text == (words_of(earlier) + words).flat_map(word => word.text.bytes)
+}
+
+spec fn words_of(selections: [Selection]) -> [Phrase] {
+  selections.flat_map(selection => selection.words)
+}
+
+// Whether one of the selections chose the text, and it hasn't been forgotten since.
+pub spec fn have_chosen(selections: [Selection], text: [u8]) -> Bool {
+  any at in 0..selections.size {
+    forms(selections[..at], selections[at].words, text) and not selections[at].forgotten.has(text)
+  }
+}
+
 // The cursor is a position in the open letters.
 pub type Line {
   pub readonly selections: List<Selection> = [],
@@ -178,10 +195,36 @@ pub fn Line.select(edit self, candidate: Candidate) {
 }
 
 pub fn Line.forget(edit self, text: [u8]) {
-  @selections = @selections.map(selection => Selection {
-    ..selection,
-    forgotten: selection.forgotten + [copy text],
-  })
+  claim @has_forgotten(old self, text)
+  claim every other: List<u8> {
+    have_chosen(@selections, other) == (other != text and have_chosen(old @selections, other))
+  }
+
+  for edit selection in @selections { selection.forgotten.push(copy text) }
+  prove every at in 0..@selections.size {
+    words_of(@selections[..at]) == words_of((old @selections)[..at])
+  } by {
+    same_words(@selections[..at], (old @selections)[..at])
+  }
+}
+
+proof fn same_words(a: [Selection], b: [Selection]) {
+  require a.size == b.size, every at in 0..a.size { a[at].words == b[at].words }
+  claim words_of(a) == words_of(b)
+
+  if not a.is_empty() { same_words(a[..a.size - 1], b[..b.size - 1]) }
+}
+
+// Whether this is `before`, except that none of its selections can teach the text.
+pub spec fn Line.has_forgotten(self, before: Line, text: [u8]) -> Bool {
+  @open == before.open
+    and @depths == before.depths
+    and @cursor == before.cursor
+    and @selections.size == before.selections.size
+    and every at, selection in @selections {
+      selection == Selection { ..before.selections[at], forgotten: selection.forgotten }
+        and selection.forgotten == before.selections[at].forgotten + [text]
+    }
 }
 
 // Backspace takes back the latest step, so it erases the letters that were added after a selection

@@ -1,7 +1,7 @@
 // All that the engine knows of the language: the caller's dictionary, and the user's preferences.
 
 import ./lexicon { Lexicon }
-import ./line { Selection }
+import ./line { Selection, forms, have_chosen }
 import ./phrases { BadLine, Phrase }
 import ./syllables { Syllabary }
 
@@ -23,8 +23,15 @@ pub fn Vocabulary.new(dictionary_file: [u8]) -> Vocabulary fails BadLine {
 // Learns from a committed line. One that took several selections, as a name does, also becomes a
 // phrase of its own, which counts as chosen when the last of them was made.
 pub fn Vocabulary.learn(edit self, selections: [Selection]) {
-  for selection in selections {
+  claim adds_only_choices(old @learned, @learned, selections)
+
+  for at, selection in selections {
+    invariant adds_only_choices(old @learned, @learned, selections)
+
     for word in selection.words {
+      invariant adds_only_choices(old @learned, @learned, selections)
+
+      prove forms(selections[..at], selection.words, word.text)
       if not selection.forgotten.has(word.text.bytes) {
         @learned.count_use(word.text, word.spelling)
       }
@@ -37,8 +44,23 @@ pub fn Vocabulary.learn(edit self, selections: [Selection]) {
   if selections.size > 1
       and spelling.words().count() <= max_coined_syllables
       and not selections[selections.size - 1].forgotten.has(text.bytes) {
+    proof texts_join(words)
+    spec last = selections.size - 1
+    prove forms(selections[..last], selections[last].words, text)
     @learned.count_use(text, spelling)
   }
+}
+
+spec fn adds_only_choices(before: Lexicon, after: Lexicon, selections: [Selection]) -> Bool {
+  every text: List<u8> {
+    if after.has(text) { before.has(text) or have_chosen(selections, text) }
+  }
+}
+
+proof fn texts_join(words: [Phrase]) {
+  claim words.map(word => word.text).join("") == words.flat_map(word => word.text.bytes)
+
+  if not words.is_empty() { texts_join(words[..words.size - 1]) }
 }
 
 // Returns whether the text had been learned.
