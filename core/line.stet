@@ -203,16 +203,7 @@ pub fn Line.forget(edit self, text: [u8]) {
   for edit selection in @selections { selection.forgotten.push(copy text) }
   prove every at in 0..@selections.size {
     words_of(@selections[..at]) == words_of((old @selections)[..at])
-  } by {
-    same_words(@selections[..at], (old @selections)[..at])
   }
-}
-
-proof fn same_words(a: [Selection], b: [Selection]) {
-  require a.size == b.size, every at in 0..a.size { a[at].words == b[at].words }
-  claim words_of(a) == words_of(b)
-
-  if not a.is_empty() { same_words(a[..a.size - 1], b[..b.size - 1]) }
 }
 
 // Whether this is `before`, except that none of its selections can teach the text.
