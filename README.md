@@ -2,7 +2,7 @@
 
 A pinyin composition engine for an input daemon written in C. It turns keystrokes into an editable line of syllables, ranked Chinese candidates and committed text. The daemon keeps the keyboard, the windows and the files.
 
-It splits ambiguous letters (`xian` is 先 or 西安), reads initials (`zg` is 中国), offers whole sentences, lets you select part of a line and undo that, and learns your choices and new phrases. It writes Chinese punctuation, and a tap of Shift switches to English and back.
+It splits ambiguous letters (`xian` is 先 or 西安), reads initials (`zg` is 中国), offers whole sentences, lets you select part of a line and undo that, and learns your choices and new phrases, any of which it can forget. It writes Chinese punctuation, and a tap of Shift switches to English and back.
 
 ## Build it and try it
 
@@ -22,6 +22,8 @@ n          show xi'an|  [1.西安] 2.西 3.洗 4.喜
 ,          commit ，, hide
 ```
 
+To forget a phrase, give the demo `:forget=西安`. It prints `yes` if there was anything to forget, or else `no`.
+
 ## Call it from C
 
 Include `pinyin.h`, and start from [hosts/c/demo.c](hosts/c/demo.c).
@@ -34,6 +36,7 @@ Include `pinyin.h`, and start from [hosts/c/demo.c](hosts/c/demo.c).
 | `pinyin_Engine_click(&engine, number)` | A candidate is clicked. Report any other click as number 0, so that Shift and a click isn't taken for a tap |
 | `pinyin_Engine_set_mode(&engine, mode)` | To ask for `chinese` or `english`, in any field. Asking for the current mode changes nothing |
 | `pinyin_Engine_save_learned(&engine)`, `pinyin_Engine_load_learned(&engine, file)` | To keep preferences between runs. Loading an empty file forgets them |
+| `pinyin_Engine_forget(&engine, text)` | To forget one learned phrase, by its exact bytes, in any field and either mode. Save afterward to get it out of the file. Choosing it again teaches it afresh |
 | `pinyin_drop_Engine(&engine)` | At the end |
 
 `focus`, `key`, `click` and `set_mode` return a `pinyin_Instructions`. Follow it in this order, and then free it with `pinyin_drop_Instructions`:
@@ -44,6 +47,8 @@ Include `pinyin.h`, and start from [hosts/c/demo.c](hosts/c/demo.c).
 4. Show `mode` in the indicator.
 
 Do that for releases too, since Shift's can commit a line.
+
+`forget` returns `was_learned`, which says whether there was anything to forget, and `instructions`. Follow and free those in the same way, since the candidates on the screen may have changed.
 
 Text is UTF-8, with a size. It has no zero byte, in it or after it, and a file that has one is refused. Use an engine from one thread at a time.
 
@@ -87,13 +92,14 @@ These keys have marks, with or without a line:
 - **Apostrophes.** Every candidate that's shown or committed, whether it's a phrase or a sentence, is spelled by the letters that it stands for, with a break between syllables at each apostrophe. The letters may be just the start of a syllable. So `xi'an` is never read as 先. That goes by the pinyin that the candidate's phrases carry. That this is the pinyin which the file gave, or which was learned, is only tested.
 - **Candidates.** A digit or a click takes the very text that the engine last showed at that number, and Space takes the highlighted one. Every candidate on a page has a digit, and one of them is highlighted. Punctuation commits the highlighted one and the letters after it, and Enter commits the line as it stands. A number with no candidate does nothing, and loading preferences doesn't reorder the page.
 - **Passwords.** Once the daemon has reported a password field, every key passes through and nothing is shown. No key or click there changes the engine at all, asking for a mode there commits and teaches nothing, and only `focus` leaves it.
+- **Forgetting.** The answer is yes just when that text is among the learned phrases, and a no changes nothing. It goes under every pinyin, and the other learned phrases, their counts and the dictionary stay as they were. It isn't learned again until a file is loaded, or a key or a click takes a candidate that has it as a word or completes it. A selection from before it was forgotten can't bring it back. Forgetting commits nothing, reports the page that the next choice is made from, and keeps the line, the mode, the quotes' turns, a number and a tap. That the candidates are ranked again, that an unfinished line still teaches its other phrases, and that a save has just the learned phrases, are only tested.
 - **Files.** No phrase that's read from a file has a zero byte, and a learned file that's refused changes nothing.
 - **Crashes.** No key and no file can make the library panic. It can still run out of memory, and the enum values that C passes in are checked at run time. Either failure aborts the process unless the call is inside `pinyin_TRY`, and then that engine can't be used again. That each call ends, and how soon, is only tested.
 
-`pinyin.h` lists the two password claims on `Engine` as "stated in the Stet source, and not proved". That label is wrong: Stet's header gives it to an `every method` claim even when it's proved. `stet prove --list-claims` shows that both are proved for each method, and a method that breaks one can't be released. The header lists the same rules as proved under `focus`, `key`, `click`, `set_mode` and `load_learned`.
+`pinyin.h` lists three claims on `Engine`, two on passwords and one on forgetting, as "stated in the Stet source, and not proved". That label is wrong: Stet's header gives it to an `every method` claim even when it's proved. `stet prove --list-claims` shows that they're proved for each method, and a method that breaks one can't be released. The header lists the password rules as proved under `focus`, `key`, `click`, `set_mode`, `load_learned` and `forget`.
 
 ## What's only tested
 
 That a phrase is offered at all, which splits are best, the ranking, learning, the rest of reading and writing files, where paging moves the highlight, where the line's spaces and cursor are drawn, and the C interface. tests/sessions.tests checks the rules over generated sessions, core/line.tests compares editing with a plain model, and test/hosts.sh runs the C callers.
 
-hosts/c/load.c tries a generated dictionary of 500,000 phrases. That takes about 0.2 s and 100 MB to load, and a key then takes about 0.1 ms. The worst case found, a long line of nothing but initials, takes about 25 ms a key, or 50 ms if a few syllables are far commoner than the rest. The ranking hasn't been tuned on a real dictionary.
+hosts/c/load.c tries a generated dictionary of 500,000 phrases. That takes about 0.2 s and 100 MB to load, and a key then takes about 0.1 ms. The worst case found, a long line of nothing but initials, takes about 25 ms a key, or 50 ms if a few syllables are far commoner than the rest. Forgetting one of 500,000 learned phrases takes about 5 ms. The ranking hasn't been tuned on a real dictionary.
