@@ -84,22 +84,53 @@ These keys have marks, with or without a line:
 
 ## What's proved
 
-- **Keys.** Each event gets one answer, which either consumes it or passes it through. In Chinese, in a text field, a letter goes into the line once and is consumed, and each editing key makes its own edit once. No other press is consumed unless there's a line or it has a mark, and a shortcut's or Shift's never is. Only a capital, punctuation with no mark and a tap of Shift both act and pass through. A commit accounts for every letter in the line, and empties it. A release never edits, commits or teaches anything unless it ends a tap, and it's consumed only if its press and all its repeats were.
-- **English.** Every press and repeat passes through, and no key or click shows, commits or teaches anything.
-- **Switching.** The mode changes just when Shift is tapped in a text field or the daemon asks for the other one, and all instructions report it. A switch commits the line as it stands, once, and doesn't change who gets another key's release. Holding Shift to type another key never switches, and asking for the current mode changes nothing.
-- **Marks.** In Chinese, in a text field, each key above is consumed and commits its own mark once, after any line. The exceptions are a shortcut and a number's separator, which pass through with no mark, and an apostrophe in a line. A quote's turn changes only when it's committed, or goes back to opening when the focus moves. A mark with no line teaches nothing. That one with a line isn't learned, and that a switch learns what Enter would, are only tested.
-- **Undo.** Backspace straight after a partial selection restores exactly the letters and selections from before it, and neither step commits or teaches anything. After any edits, it undoes just when the cursor is right after the selected text, or is at the end of a line that has no letter added since. It then gives back that selection's letters as they were typed. Straight after a letter, it erases only that letter. The line that's shown has the selected text and the open letters, and nothing else but spaces.
-- **Apostrophes.** Every candidate that's shown or committed, whether it's a phrase or a sentence, is spelled by the letters that it stands for, with a break between syllables at each apostrophe. The letters may be just the start of a syllable. So `xi'an` is never read as 先. That goes by the pinyin that the candidate's phrases carry. That this is the pinyin which the file gave, or which was learned, is only tested.
-- **Candidates.** A digit or a click takes the very text that the engine last showed at that number, and Space takes the highlighted one. Every candidate on a page has a digit, and one of them is highlighted. Punctuation commits the highlighted one and the letters after it, and Enter commits the line as it stands. A number with no candidate does nothing, and loading preferences doesn't reorder the page.
-- **Passwords.** Once the daemon has reported a password field, every key passes through and nothing is shown. No key or click there changes the engine at all, asking for a mode there commits and teaches nothing, and only `focus` leaves it.
-- **Forgetting.** The answer is yes just when that text is among the learned phrases, and a no changes nothing. It goes under every pinyin, and the other learned phrases, their counts and the dictionary stay as they were. It isn't learned again until a file is loaded, or a key or a click takes a candidate that has it as a word or completes it. A selection from before it was forgotten can't bring it back. Forgetting commits nothing, reports the page that the next choice is made from, and keeps the line, the mode, the quotes' turns, a number and a tap. That the candidates are ranked again, that an unfinished line still teaches its other phrases, and that a save has just the learned phrases, are only tested.
-- **Files.** No phrase that's read from a file has a zero byte, and a learned file that's refused changes nothing.
-- **Crashes.** No key and no file can make the library panic. It can still run out of memory, and the enum values that C passes in are checked at run time. Either failure aborts the process unless the call is inside `pinyin_TRY`, and then that engine can't be used again. That each call ends, and how soon, is only tested.
+The rules on keys, candidates, undo, apostrophes and marks are for typing Chinese in a text field.
 
-`pinyin.h` lists three claims on `Engine`, two on passwords and one on forgetting, as "stated in the Stet source, and not proved". That label is wrong: Stet's header gives it to an `every method` claim even when it's proved. `stet prove --list-claims` shows that they're proved for each method, and a method that breaks one can't be released. The header lists the password rules as proved under `focus`, `key`, `click`, `set_mode`, `load_learned` and `forget`.
+- **Keys.** Each key event is either consumed or passed through.
+  - A letter goes into the line once, and an editing key makes its edit once. Both are consumed.
+  - Shift and shortcuts pass through. With no line, so does every key but a letter or a mark.
+  - A key that passes through leaves the line alone, unless it's a tap of Shift, or a character with no job or mark, such as a capital. Those commit the line first.
+  - A commit empties the line, and each letter is either converted or committed as it is.
+  - A release does nothing unless it ends a tap. It's consumed only if its press and repeats were. So no key sticks down, as long as the daemon never reports a repeat as a press.
+- **Candidates.** A digit or a click takes the text that was last shown at that number, and Space takes the highlighted one.
+  - Every candidate on a page has a digit, and one is highlighted. A number with no candidate leaves the line alone.
+  - Punctuation commits the highlighted candidate, and the letters after it unconverted. Enter commits the line as it stands.
+  - Loading a learned file doesn't reorder the page.
+- **Undo.** Backspace straight after a partial selection restores exactly the letters and selections from before it. Neither step commits or teaches anything.
+  - Later on, Backspace undoes a selection only if the cursor is right after it, or is at the end of the line and no letter added since is left. The selection's letters come back as they were typed.
+  - Straight after a letter, Backspace erases only that letter.
+  - The line that's shown is the selected text and the remaining letters, with only spaces added.
+- **Apostrophes.** Every candidate's pinyin fits the letters that it stands for, with a syllable break at each apostrophe. So 先 (xian) never stands for all of `xi'an`. Letters also fit a longer syllable that they begin, so this doesn't rule out 先 for just the `xi`.
+- **Marks.** Each key with a mark is consumed, and commits that mark once, after any line.
+  - A shortcut or a number's separator passes through with no mark, and an apostrophe in a line is a syllable break.
+  - Quotes open and close by turns, and go back to opening when the focus moves.
+  - A mark with no line teaches nothing.
+- **English.** Every press and repeat passes through, and no key or click shows, commits or teaches anything.
+- **Switching.** The mode changes just when Shift is tapped in a text field, or the daemon asks for the other mode. All instructions report it.
+  - A switch commits the line as it stands, once, and doesn't change who gets another key's release.
+  - Holding Shift to type another key never switches, and asking for the current mode changes nothing.
+- **Passwords.** From when the daemon reports a password field until it reports another field, every key passes through and nothing is shown. No key or click changes the engine at all, and asking for a mode commits and teaches nothing.
+- **Forgetting.** The answer is yes just when that text is a learned phrase.
+  - A yes removes it under every pinyin. The other learned phrases, their counts and the dictionary stay as they were.
+  - It then stays forgotten until you load a file or choose it again. Choosing a sentence that has it as a word counts, and so does selecting its last part, even if you selected the rest before forgetting it.
+  - A no changes nothing. So a phrase that's selected but not yet learned can still be learned when its line is committed.
+  - Forgetting commits nothing, and returns the page that the next choice is made from. It keeps the line, the mode, the quotes' turns, a number and a tap.
+- **Files.** No phrase that's read from a file has a zero byte, and a learned file that's refused changes nothing.
+- **Crashes.** No key and no file can make the library panic. It can still run out of memory, or be given an invalid enum value by C. Either aborts the process. Inside `pinyin_TRY` the process goes on, but that engine can't be used again.
+
+A release's `pinyin.h` lists three claims on `Engine`, about passwords and forgetting, as "not proved". They are proved, as `stet prove --list-claims` shows, but Stet's header gives that label to any `every method` claim.
 
 ## What's only tested
 
-That a phrase is offered at all, which splits are best, the ranking, learning, the rest of reading and writing files, where paging moves the highlight, where the line's spaces and cursor are drawn, and the C interface. tests/sessions.tests checks the rules over generated sessions, core/line.tests compares editing with a plain model, and test/hosts.sh runs the C callers.
+The proofs don't say that the right candidates are offered, or that anything is learned or saved. These are only tested:
+
+- **What's offered:** that a phrase is offered at all, which splits are best, and the ranking, including after a phrase is forgotten.
+- **Pinyin:** that a candidate has the pinyin that its file gave, or that was learned. The apostrophe rule depends on this.
+- **Learning:** which phrases a commit teaches, and their counts. That includes that a mark after a line isn't learned, that a switch learns what Enter would, and that forgetting during a line leaves its other phrases to be learned.
+- **Files:** the rest of reading and writing them. So a forgotten phrase is proved to be gone from the engine, but only tested to be left out of a save.
+- **Drawing:** where paging moves the highlight, and where the line's spaces and cursor go.
+- **Running:** the C interface, that each call ends, and how soon.
+
+tests/sessions.tests checks the rules over generated sessions, core/line.tests compares editing with a plain model, and test/hosts.sh runs the C callers.
 
 hosts/c/load.c tries a generated dictionary of 500,000 phrases. That takes about 0.2 s and 100 MB to load, and a key then takes about 0.1 ms. The worst case found, a long line of nothing but initials, takes about 25 ms a key, or 50 ms if a few syllables are far commoner than the rest. Forgetting one of 500,000 learned phrases takes about 5 ms. The ranking hasn't been tuned on a real dictionary.
