@@ -739,3 +739,49 @@ test saved_after {
   "nini", "尼 -尼 尼"              => "号 1, 尼 1, 尼号 1, 尼尼 1"
   "nihao", "你 -你"                => "号 1, 尼 1, 你 1, 尼号 1"
 }
+
+// Types some letters, and returns their first page before it drops them.
+fn Desktop.page_for(edit self, letters: Str) -> Text {
+  @write(letters)
+  page = @page()
+  @send(:escape)
+  page
+}
+
+fn Desktop.first_for(edit self, letters: Str) -> Text { @page_for(letters).cut(' ').0 }
+
+test "phrases that were chosen equally often go by dictionary weight, also after a restart" {
+  var desktop = Desktop.new()
+  desktop.write("shi5shi2")
+  expect desktop.document == "市是" and desktop.page_for("shi") == "是 市 时 事 十"
+
+  var restarted = Desktop.new()
+  restarted.engine.load_learned(desktop.engine.save_learned())
+  expect restarted.page_for("shi") == "是 市 时 事 十"
+  restarted.write("shi2")
+  expect restarted.first_for("shi") == "市"
+}
+
+test "weight settles equal counts across pinyin, and is 0 for a phrase that the dictionary lacks" {
+  var desktop = Desktop.new()
+  desktop.write("xian1xi1")
+  expect desktop.page_for("x") == "先 西 想 下 学"
+
+  desktop = Desktop.new()
+  desktop.write("nihao32nihao2")
+  expect desktop.document == "尼号你好" and desktop.page_for("nihao") == "你好 尼号 尼 你 泥"
+}
+
+test "a learned count of 0 ranks as never chosen, and is still saved" {
+  var desktop = Desktop.new()
+  desktop.engine.load_learned("史\tshi\t0\n案\tan\t0\n")
+  expect desktop.page_for("shi") == "是 时 事 十 市"
+  expect desktop.first_for("woan") == "我按"
+  expect desktop.saved() == ["案 0", "史 0"]
+}
+
+test "a sentence takes the commoner of two words that were chosen equally often" {
+  var desktop = Desktop.new()
+  desktop.engine.load_learned("案\tan\t2\n按\tan\t2\n")
+  expect desktop.first_for("woan") == "我按"
+}
