@@ -1,0 +1,110 @@
+// Checks what's offered and learned over generated dictionaries, from only what a daemon can see.
+
+import pinyin { Engine, Instructions, Key, KeyEvent }
+
+// Some of these begin with others, and most runs of them can be split in several ways.
+type Syllable = a | an | na | nan
+
+// Each syllable has two characters, so that there's a choice to make.
+data Character { syllable: Syllable, is_second: Bool }
+
+type Word = List<Character> where 1 <= it.size <= 3
+
+// There are few of these, so that they often tie.
+table Amount | number: Int {
+  zero       | 0
+  one        | 1
+  some_more  | 40
+  many       | 9000
+}
+
+// A phrase with its line in the dictionary, the learned file, both or neither.
+data Entry { word: Word, weight: Amount?, count: Amount? }
+
+// A text is its own pinyin, as in "na1an2", so that a test can see how the letters were read.
+fn text_of(word: [Character]) -> Text {
+  word.map(c => "{c.syllable.name}{if c.is_second { 2 } else { 1 }}").join("")
+}
+
+fn letters_of(text: Str) -> Text { text.replace("1", "").replace("2", "") }
+
+fn line_of(word: Word, amount: Amount?) -> Text {
+  number = amount?.number else return ""
+  "{text_of(word)}\t{word.map(c => c.syllable.name).join(" ")}\t{number}\n"
+}
+
+// Whatever the entries are, the dictionary has each syllable, and "de" to begin a sentence with.
+fn engine_with(entries: [Entry]) -> Engine {
+  dictionary = "de1\tde\nall\t{Syllable.all.map(syllable => syllable.name).join(" de ")}\n"
+    + entries.map(entry => line_of(entry.word, entry.weight)).join("")
+  var engine = Engine.new(dictionary, 9)
+  engine.load_learned(entries.map(entry => line_of(entry.word, entry.count)).join(""))
+  _ = engine.focus(:text)
+  engine
+}
+
+fn is_known(entries: [Entry], text: Str) -> Bool {
+  entries.any(
+    entry => text_of(entry.word) == text and (entry.weight is not none or entry.count is not none)
+  )
+}
+
+// How often the text was chosen, and its weight in the dictionary.
+fn standing(entries: [Entry], text: Str) -> (Int, Int) {
+  own = entries.filter(entry => text_of(entry.word) == text)
+  (
+    own.sum(entry => entry.count?.number else 0),
+    own.map(entry => entry.weight?.number else 0).max() else 0,
+  )
+}
+
+fn press(edit engine: Engine, key: Key) -> Instructions {
+  engine.key(KeyEvent { code: 0, key, stroke: :press, is_shortcut: false })
+}
+
+// Returns the candidates on all the pages.
+fn offered(engine: Engine, letters: Str) -> List<Text> {
+  var typist = copy engine, candidates = List<Text>()
+  for c in letters.bytes { _ = press(edit typist, :character(c)) }
+
+  var answer = typist.click(0)
+  while answer.show is some(view) {
+    candidates.extend(view.candidates)
+    answer = press(edit typist, if view.has_next_page { :page_down } else { :escape })
+  }
+
+  candidates
+}
+
+test "exact phrases go by how often they were chosen, and then by weight" (entries: List<Entry>) {
+  engine = engine_with(entries)
+  for entry in entries {
+    letters = letters_of(text_of(entry.word))
+    exact = offered(engine, letters)
+      .filter(text => letters_of(text) == letters and is_known(entries, text))
+    expect exact.map(text => standing(entries, text)).reversed().is_sorted()
+  }
+}
+
+test "a sentence takes the commoner of two homophones with the same count" (count: Amount?) {
+  entries = [false, true].map(is_second => Entry {
+    word: [Character { syllable: :an, is_second }],
+    weight: each(Amount.all),
+    count,
+  })
+
+  taken = offered(engine_with(entries), "dean")[0].trim_prefix("de1")
+  expect standing(entries, taken) == max(standing(entries, "an1"), standing(entries, "an2"))
+}
+
+test "a count of 0 for each of the dictionary's phrases changes nothing that's offered" (
+  entries: List<Entry>,
+  line: List<Word>,
+) {
+  zeros = entries
+    .filter(entry => entry.weight is not none)
+    .map(entry => Entry { word: entry.word, weight: none, count: :zero })
+    .reversed()
+  letters = line.first_items(3).map(word => letters_of(text_of(word))).join("")
+  expect offered(engine_with(entries + zeros), letters) == offered(engine_with(entries), letters)
+}
