@@ -15,11 +15,13 @@ None.
 9. **One mark.** A key that types a mark gives exactly one, Chinese or Western, never both.
 10. **Forgotten.** A phrase that I've forgotten is never saved again, unless I choose it again or load a file that has it.
 11. **Only that phrase.** Forgetting one phrase never changes what was learned for another.
+12. **My choices.** Of two exact phrases for the same letters, the one that I've chosen more often comes first, and at equal counts the commoner does.
 
 ## Other rules
 - The syllables are those that the dictionary uses. One of over six letters is refused, as no pinyin is that long. `lue` and `nue` are the same as `lve` and `nve`, so `lu` and `nu` begin them too.
 - Letters are read as initials or unfinished syllables only as far as no split into whole syllables does better. So `xian` is never xia'n.
 - Candidates that cover more letters come first. Then come exact spellings before guesses (`xi` for xiang), then what was chosen most often, and then dictionary weight. Each text is listed once.
+- A learned phrase weighs what the dictionary gives it under the same pinyin, or else 0. A count of 0 ranks as never chosen, but is still saved. In a sentence, words with the same pinyin and the same count go by weight too.
 - A sentence leads the list only if no single phrase covers as much without a guess. It reaches about 64 letters, and its last words are chosen to suit the letters that follow. The rest of a longer line is offered once it's selected.
 - The line is drawn split as the highlighted candidate reads it. Candidates don't depend on the cursor.
 - A digit with no candidate, including 0, is consumed and does nothing. Space with no candidates commits the line as it stands.

@@ -1,11 +1,16 @@
 // Finds phrases by their spelling, one syllable at a time.
 
-import ./phrases { Phrase, is_syllable_from, is_terminated }
+import ./phrases { Phrase, Weight, is_syllable_from, is_terminated }
 
 // The phrases are sorted by spelling, so the list serves as a trie and needs no index beside it.
 // Phrases that are spelled alike stay in the order in which they came.
-pub type Lexicon { pub readonly phrases: List<Phrase>, pub readonly total_weight: F64 }
+pub type Lexicon {
+  pub readonly phrases: List<Phrase>,
+  pub readonly total_weight: F64,
+  pub readonly weighted_count: Size,
+}
   claim is_in_order(@phrases)
+  claim @weighted_count == @phrases.count(phrase => phrase.weight > 0)
 
 spec fn is_in_order(list: [Phrase]) -> Bool { list.sorted((a, b) => a.spelling < b.spelling) }
 
@@ -13,15 +18,33 @@ pub fn Lexicon.new(take unsorted: List<Phrase>) -> Lexicon {
   var sorted = unsorted
   sorted.sort_by(phrase => phrase.spelling[..])
   total_weight = sorted.sum(phrase => F64(phrase.weight))
-  Lexicon { phrases: sorted, total_weight }
+  weighted_count = sorted.count(phrase => phrase.weight > 0)
+  Lexicon { phrases: sorted, total_weight, weighted_count }
 }
 
 pub spec fn Lexicon.has(self, text: [u8]) -> Bool {
   any phrase in @phrases { phrase.text.bytes == text }
 }
 
+pub fn Lexicon.spelled(self, spelling: Str) -> [Phrase] {
+  from self
+
+  rest = @phrases[@phrases.partition_point(phrase => phrase.spelling < spelling)..]
+  rest[..leading_count(rest, phrase => phrase.spelling == spelling)]
+}
+
+// Returns the largest weight that a phrase has here, or 0 if it's missing.
+pub fn Lexicon.weight_of(self, text: Str, spelling: Str) -> Weight {
+  var largest: Weight = 0
+  for phrase in @spelled(spelling) {
+    if phrase.text == text { largest = max(largest, phrase.weight) }
+  }
+
+  largest
+}
+
 // Adds 1 to a phrase's weight, or adds the phrase if it's new.
-pub fn Lexicon.count_use(edit self, text: Str, spelling: Str) {
+pub fn Lexicon.count_use(edit self, text: Str, spelling: Str, dictionary_weight: Weight) {
   require is_terminated(spelling)
   claim every other: List<u8> {
     if @has(other) { (old self).has(other) or other == text.bytes }
@@ -31,6 +54,8 @@ pub fn Lexicon.count_use(edit self, text: Str, spelling: Str) {
   @total_weight += 1.0
   while at < @phrases.size and @phrases[at].spelling == spelling {
     if @phrases[at].text == text {
+      if @phrases[at].weight == 0 { @weighted_count += 1 }
+
       // A file may give the largest weight there is. That phrase just stays on top.
       @phrases[at].weight = @phrases[at].weight.saturating_add(1)
       return
@@ -39,7 +64,8 @@ pub fn Lexicon.count_use(edit self, text: Str, spelling: Str) {
     at += 1
   }
 
-  @phrases.insert(at, Phrase { text, spelling, weight: 1 })
+  @phrases.insert(at, Phrase { text, spelling, weight: 1, dictionary_weight })
+  @weighted_count += 1
 }
 
 // Removes the phrases with this text, however they're spelled. Returns whether there were any.
@@ -49,6 +75,7 @@ pub fn Lexicon.remove(edit self, text: [u8]) -> Bool {
 
   // Subtracting wouldn't do, since a huge weight rounds the small ones out of the total.
   @total_weight = @phrases.sum(phrase => F64(phrase.weight))
+  @weighted_count = @phrases.count(phrase => phrase.weight > 0)
   true
 }
 

@@ -29,7 +29,7 @@ test "there's one child for each syllable that the letters begin" (samples: List
 test "each use is counted once, and the order is kept" (samples: List<Sample>) {
   used = samples.map(sample => sample.phrase())
   var lexicon = Lexicon.new([])
-  for phrase in used { lexicon.count_use(phrase.text, phrase.spelling) }
+  for phrase in used { lexicon.count_use(phrase.text, phrase.spelling, 0) }
 
   expect lexicon.phrases.map(phrase => phrase.spelling).is_sorted()
   expect lexicon.phrases.sum(phrase => phrase.weight) == used.size
@@ -41,7 +41,7 @@ test "each use is counted once, and the order is kept" (samples: List<Sample>) {
 
 test "the largest weight doesn't overflow" {
   var lexicon = Lexicon.new([Phrase { text: "西", spelling: "xi ", weight: Int.max_value() }])
-  lexicon.count_use("西", "xi ")
+  lexicon.count_use("西", "xi ", 0)
   expect lexicon.phrases[0].weight == Int.max_value()
 }
 

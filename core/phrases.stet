@@ -9,6 +9,8 @@ pub data Phrase {
   spelling: Text,
   // How common the phrase is or, if it was learned, how often it was chosen.
   weight: Weight,
+  // If it was learned, its weight in the dictionary, or 0 if that lacks it. This isn't saved.
+  dictionary_weight: Weight = 0,
 } where is_terminated(spelling)
 
 // Whether a spelling's last syllable has its space.

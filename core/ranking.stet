@@ -3,7 +3,7 @@
 part proofs/ranking
 
 import ./lexicon { Branch, Lexicon }
-import ./phrases { Phrase, respelled_completion }
+import ./phrases { Phrase, Weight, respelled_completion }
 import ./spelling { add_word, spells, stands_for }
 import ./syllables { Piece, Splits, is_unbroken, skip_apostrophes }
 
@@ -76,16 +76,18 @@ fn Reading.outranks(self, sentence: Candidate) -> Bool {
 
 data Offer { reading: read Reading, phrase: read Phrase }
 
+fn Offer.times_chosen(self) -> Weight {
+  if @reading.is_learned { @phrase.weight } else { 0 }
+}
+
+fn Offer.dictionary_weight(self) -> Weight {
+  if @reading.is_learned { @phrase.dictionary_weight } else { @phrase.weight }
+}
+
 // What covers more letters comes first, then what isn't a guess, then what the user has chosen
 // most, and then what's most common.
-fn Offer.order(self) -> (Int, Bool, Bool, Int, Str) {
-  (
-    -@reading.next,
-    @reading.is_guess,
-    not @reading.is_learned,
-    -@phrase.weight,
-    @phrase.spelling[..],
-  )
+fn Offer.order(self) -> (Int, Bool, Int, Int, Str) {
+  (-@reading.next, @reading.is_guess, -@times_chosen(), -@dictionary_weight(), @phrase.spelling[..])
 }
 
 fn Offer.candidate(self) -> Candidate {
@@ -103,9 +105,10 @@ fn readings_at(
   claim every reading in result { reading.reads(splits.typed, start) and start < reading.next }
   claim every reading in result { not reading.branch.finished().is_empty() }
 
+  // The dictionary's are found first, so that a learned count of 0 never wins a tie with them.
   var pending: List<Reading> = [
-    Reading { branch: dictionary.root(), is_learned: false, next: start },
     Reading { branch: learned.root(), is_learned: true, next: start },
+    Reading { branch: dictionary.root(), is_learned: false, next: start },
   ]
 
   // Two splits can reach the same branch at the same letter. Following both could take
@@ -202,7 +205,7 @@ fn best_sentence(splits: Splits, dictionary: Lexicon, learned: Lexicon) -> Candi
       invariant leads_back(best, splits.typed, first, splits.typed.size)
       invariant start == first or best.has(start)
 
-      phrase = reading.branch.finished().max_by(phrase => phrase.weight)
+      phrase = reading.branch.finished().max_by(phrase => (phrase.weight, phrase.dictionary_weight))
         else panic("a reading that was found spells a phrase")
 
       offer = Offer { reading, phrase }
@@ -252,14 +255,12 @@ fn whole_log(likelihood: F64) -> F64 { (likelihood.ln() * 1e6).round() }
 
 // Each phrase counts for 1 more than its weight, so that one with no weight has a chance.
 fn Offer.likelihood(self, dictionary: Lexicon, learned: Lexicon) -> F64 {
-  total = if @reading.is_learned {
-    total_count(learned) + unseen_choices
+  (weight, total) = if @times_chosen() > 0 {
+    (@times_chosen(), learned.total_weight + F64(learned.weighted_count) + unseen_choices)
   } else {
-    total_count(dictionary)
+    (@dictionary_weight(), dictionary.total_weight + F64(dictionary.phrases.size))
   }
 
-  share = (F64(@phrase.weight) + 1.0) / total
+  share = (F64(weight) + 1.0) / total
   if @reading.is_guess { share * guess_likelihood } else { share }
 }
-
-fn total_count(source: Lexicon) -> F64 { source.total_weight + F64(source.phrases.size) }

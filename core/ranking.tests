@@ -1,10 +1,10 @@
-import ./phrases { parse }
 import ./samples { ascii, sample_dictionary }
-import ./syllables { Syllabary }
+import ./vocabulary { Vocabulary }
 
 fn ranked(typed: Str, learned: Str = "", dictionary: [u8] = sample_dictionary) -> List<Candidate> {
-  all = parse(dictionary)
-  rank(Syllabary.new(all).split(ascii(typed)), Lexicon.new(all), Lexicon.new(parse(learned)))
+  var known = Vocabulary.new(dictionary)
+  known.load_learned(learned)
+  rank(known.syllabary.split(ascii(typed)), known.dictionary, known.learned)
 }
 
 fn first_four(typed: Str, learned: Str) -> Text {

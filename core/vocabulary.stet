@@ -32,9 +32,7 @@ pub fn Vocabulary.learn(edit self, selections: [Selection]) {
       invariant adds_only_choices(old @learned, @learned, selections)
 
       prove forms(selections[..at], selection.words, word.text)
-      if not selection.forgotten.has(word.text.bytes) {
-        @learned.count_use(word.text, word.spelling)
-      }
+      if not selection.forgotten.has(word.text.bytes) { @count_use(word.text, word.spelling) }
     }
   }
 
@@ -47,8 +45,12 @@ pub fn Vocabulary.learn(edit self, selections: [Selection]) {
     proof texts_join(words)
     spec last = selections.size - 1
     prove forms(selections[..last], selections[last].words, text)
-    @learned.count_use(text, spelling)
+    @count_use(text, spelling)
   }
+}
+
+fn Vocabulary.count_use(edit self, text: Str, spelling: Str) {
+  @learned.count_use(text, spelling, @dictionary.weight_of(text, spelling))
 }
 
 spec fn adds_only_choices(before: Lexicon, after: Lexicon, selections: [Selection]) -> Bool {
@@ -69,11 +71,13 @@ pub fn Vocabulary.forget(edit self, text: [u8]) -> Bool { @learned.remove(text) 
 pub fn Vocabulary.save_learned(self) -> Text { phrases.format(@learned.phrases) }
 
 pub fn Vocabulary.load_learned(edit self, file: [u8]) fails BadLine {
-  @learned = Lexicon.new(add_up_repeats(phrases.parse(file)))
+  var totals = add_up_repeats(phrases.parse(file))
+  add_dictionary_weights(edit totals, @dictionary)
+  @learned = Lexicon.new(totals.values())
 }
 
 // Files that were joined may each have counted the same phrase.
-fn add_up_repeats(all: [Phrase]) -> List<Phrase> {
+fn add_up_repeats(all: [Phrase]) -> Map<(Text, Text), Phrase> {
   var totals = Map<(Text, Text), Phrase>()
   for phrase in all {
     edit total =
@@ -81,5 +85,18 @@ fn add_up_repeats(all: [Phrase]) -> List<Phrase> {
     total.weight = total.weight.saturating_add(phrase.weight)
   }
 
-  totals.values()
+  totals
+}
+
+// Each spelling is looked up once, or files with many homophones would take quadratic time.
+fn add_dictionary_weights(edit learned: Map<(Text, Text), Phrase>, dictionary: Lexicon) {
+  var spellings = Set<Text>()
+  for _, phrase in learned { spellings.add(phrase.spelling) }
+  for spelling in spellings {
+    for entry in dictionary.spelled(spelling) {
+      if edit learned.get((entry.text, entry.spelling)) is some(phrase) {
+        phrase.dictionary_weight = max(phrase.dictionary_weight, entry.weight)
+      }
+    }
+  }
 }

@@ -108,3 +108,21 @@ test "a count of 0 for each of the dictionary's phrases changes nothing that's o
   letters = line.first_items(3).map(word => letters_of(text_of(word))).join("")
   expect offered(engine_with(entries + zeros), letters) == offered(engine_with(entries), letters)
 }
+
+test "choices rank the same before and after a restart" (
+  entries: List<Entry>,
+  picks: List<(Word, u8)>,
+) {
+  var engine = engine_with(entries)
+  for (word, pick) in picks {
+    for c in letters_of(text_of(word)).bytes { _ = press(edit engine, :character(c)) }
+    for _ in 0..word.size { _ = engine.click(pick % 3 + 1) }
+    _ = press(edit engine, :enter)
+  }
+
+  var restarted = engine_with(entries)
+  restarted.load_learned(engine.save_learned())
+  for letters in ["a", "n", "nn", "anan", "denana"] {
+    expect offered(engine, letters) == offered(restarted, letters)
+  }
+}
