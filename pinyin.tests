@@ -8,8 +8,8 @@ type Desktop {
   indicator: Mode = :chinese,
 }
 
-fn Desktop.new() -> Desktop {
-  var desktop = Desktop { engine: Engine.new(sample_dictionary, 5) }
+fn Desktop.new(dictionary: [u8] = sample_dictionary) -> Desktop {
+  var desktop = Desktop { engine: Engine.new(dictionary, 5) }
   desktop.focus(:text)
   desktop
 }
@@ -784,4 +784,24 @@ test "a sentence takes the commoner of two words that were chosen equally often"
   var desktop = Desktop.new()
   desktop.engine.load_learned("案\tan\t2\n按\tan\t2\n")
   expect desktop.first_for("woan") == "我按"
+}
+
+test "a phrase that's chosen before it's finished counts, however often its parts were chosen" {
+  var desktop = Desktop.new()
+  desktop.write("ni1hao1".repeat(40) + "nihao32")
+  expect desktop.document.ends_with("尼号")
+  for _ in 0..50 {
+    desktop.write("niha")
+    desktop.choose("你好")
+  }
+
+  expect desktop.saved() == ["好 40", "号 1", "你 40", "尼 1", "尼号 1", "你好 50"]
+  expect desktop.first_for("nihao") == "你好"
+}
+
+test "a rare phrase with common parts is learned whole, and can be forgotten" {
+  var desktop = Desktop.new("你\tni\t100\n好\thao\t100\n你好\tni hao\t0\n哈哈\tha ha\t0")
+  desktop.write("niha1")
+  expect desktop.document == "你好" and desktop.saved() == ["你好 1"]
+  expect desktop.forget("你好")
 }
