@@ -1,6 +1,7 @@
 // Checks what's offered and learned over generated dictionaries, from only what a daemon can see.
 
 import pinyin { Engine, Instructions, Key, KeyEvent }
+import ../core/phrases { parse }
 
 // Some of these begin with others, and most runs of them can be split in several ways.
 type Syllable = a | an | na | nan
@@ -124,5 +125,32 @@ test "choices rank the same before and after a restart" (
   restarted.load_learned(engine.save_learned())
   for letters in ["a", "n", "nn", "anan", "denana"] {
     expect offered(engine, letters) == offered(restarted, letters)
+  }
+}
+
+// Returns each text in a save, with its count.
+fn counts(engine: Engine) -> Map<Text, Int> {
+  Map.of(parse(engine.save_learned()), phrase => (phrase.text, phrase.weight))
+}
+
+test "choosing a phrase's text counts once for it, and for nothing else" (
+  entry: Entry,
+  others: List<Entry>,
+) {
+  // Its characters are common, so they're often likelier as a sentence than it is.
+  parts = entry.word.map(c => Entry { word: [c], weight: :many, count: none })
+  entries = [entry] + parts + others
+  engine = engine_with(entries)
+  in_full = letters_of(text_of(entry.word))
+  for size in 1..=in_full.size {
+    for at, text in offered(engine, in_full[..size]).first_items(9) {
+      if not is_known(entries, text) { continue }
+      var typist = copy engine, expected = counts(engine)
+      for c in in_full[..size].bytes { _ = press(edit typist, :character(c)) }
+      _ = typist.click(at + 1)
+      _ = press(edit typist, :enter)
+      expected.increment(text)
+      expect counts(typist) == expected
+    }
   }
 }
