@@ -27,6 +27,7 @@ None.
 - A digit with no candidate, including 0, is consumed and does nothing. Space with no candidates commits the line as it stands.
 - Backspace at the end of the line erases letters added since the last selection before it undoes that. So it goes on erasing while any of them is left, even one that was put in the middle. Right after the selected text, it always undoes.
 - Only committed selections are learned. A line of several selections and up to eight syllables also becomes a new phrase. Nothing learned expires. If a learned file has a phrase twice, its counts are added up. In a dictionary, its larger weight ranks it.
+- A candidate with the text of a dictionary or learned phrase that fits the same letters counts once for that phrase, and not for its parts. Any other sentence counts for each of its words. Parts that are selected one by one still count for themselves.
 - When the focus moves, the releases of keys that are still down pass through.
 - When the focus moves, an unfinished line is dropped. Committing it could put it in the wrong field.
 - Chinese can't be typed in a password field. Every key goes to the application, since a candidate window would put the password on the screen.

@@ -42,7 +42,7 @@ pub fn rank(splits: Splits, dictionary: Lexicon, learned: Lexicon) -> List<Candi
   if best_sentence(splits, dictionary, learned) is some(sentence)
       and not readings.any(reading => reading.outranks(sentence)) {
     listed.add(sentence.text)
-    candidates.push(sentence)
+    candidates.push(as_phrase(sentence, offers) else sentence)
   }
 
   for offer in offers {
@@ -92,6 +92,16 @@ fn Offer.order(self) -> (Int, Bool, Int, Int, Str) {
 
 fn Offer.candidate(self) -> Candidate {
   Candidate { text: @phrase.text, words: [@phrase], ends: @reading.ends, covered: @reading.next }
+}
+
+// Returns the phrase that has a sentence's text and letters, if there is one. The user can't tell
+// them apart, and choosing the sentence would teach its words in place of the phrase.
+fn as_phrase(sentence: Candidate, offers: [Offer]) -> Candidate? {
+  offers
+    .first_where(
+      offer => offer.reading.next == sentence.covered and offer.phrase.text == sentence.text
+    )
+    .map(offer => offer.candidate())
 }
 
 // Returns each reading of the letters from `start` that spells a phrase.
