@@ -805,3 +805,31 @@ test "a rare phrase with common parts is learned whole, and can be forgotten" {
   expect desktop.document == "你好" and desktop.saved() == ["你好 1"]
   expect desktop.forget("你好")
 }
+
+test "a sentence keeps a syllable that's typed in full, however common a longer one is" {
+  var desktop = Desktop.new("我\two\t40000\n饿\te\t100\n而\ter\t9000\n了\tle\t30000")
+  desktop.write("woele,wo'e'le,woerle,")
+  expect desktop.document == "我饿了，我饿了，我而了，"
+}
+
+test "a sentence keeps a syllable that's typed in full, however often a longer one was chosen" {
+  expect written("hao1".repeat(17) + "haha,") == "好".repeat(17) + "哈哈，"
+}
+
+test "a single phrase still leads by a guess, even once its parts are likelier than it is" {
+  var desktop = Desktop.new()
+  expect desktop.page_for("niha") == "你好 你 尼 泥 拟"
+  desktop.write("ni1hao1".repeat(40))
+  expect desktop.page_for("niha") == "你好 你 尼 泥 拟"
+}
+
+test "a line keeps its guesses only if no sentence can be made of whole syllables" {
+  var desktop = Desktop.new()
+  expect desktop.first_for("wmzg") == "我们中国"
+  expect desktop.first_for("wxihua") == "我喜欢"
+  expect desktop.first_for("woxihuan") == "我喜欢"
+  expect desktop.first_for("woxihua") == "我西话"
+
+  // There's no character for ha by itself.
+  expect Desktop.new("我\two\n好\thao\n哈哈\tha ha").first_for("wowoha") == "我我好"
+}
