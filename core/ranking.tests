@@ -202,3 +202,10 @@ test "a phrase isn't ranked as a guess if another split reads it without one" {
 test "one choice of a rare word doesn't take over a sentence" {
   expect best("woshiren", "诗\tshi\t1") == "我是人"
 }
+
+test "a line of whole syllables is read as it was typed, however long it is" {
+  count = each(0..45)
+  dictionary = "的\tde\n饿\te\n而\ter\t9000"
+  expected = "的".repeat(min(count, 32)) + "饿".repeat((64 - 2 * count).clamp(0, 20))
+  expect ranked("de".repeat(count) + "e".repeat(20), "", dictionary)[0].text == expected
+}

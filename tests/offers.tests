@@ -154,3 +154,24 @@ test "choosing a phrase's text counts once for it, and for nothing else" (
     }
   }
 }
+
+type Row = List<Word> where 2 <= it.size <= 4
+
+test "a line of the dictionary's words is never led by a sentence that changes a syllable" (
+  row: Row,
+  others: List<Entry>,
+  has_apostrophes: Bool,
+) {
+  // The row's words are as rare as can be, and every syllable has a character to guess at.
+  rivals = Syllable.all.map(syllable => Entry {
+    word: [Character { syllable, is_second: true }],
+    weight: each(Amount.zero, :many),
+    count: none,
+  })
+
+  entries = row.map(word => Entry { word, weight: :zero, count: none }) + rivals + others
+
+  syllables = row.flat_map(word => word).map(c => c.syllable.name)
+  first = offered(engine_with(entries), syllables.join(if has_apostrophes { "'" } else { "" }))[0]
+  expect is_known(entries, first) or letters_of(first) == syllables.join("")
+}
