@@ -16,6 +16,7 @@ None.
 10. **Forgotten.** A phrase that I've forgotten is never saved again, unless I choose it again or load a file that has it.
 11. **Only that phrase.** Forgetting one phrase never changes what was learned for another.
 12. **My choices.** Of two exact phrases for the same letters, the one that I've chosen more often comes first, and at equal counts the commoner does.
+13. **Whole syllables.** When I type nothing but whole syllables that can make a sentence, no sentence that changes one of them is put first.
 
 ## Other rules
 - The syllables are those that the dictionary uses. One of over six letters is refused, as no pinyin is that long. `lue` and `nue` are the same as `lve` and `nve`, so `lu` and `nu` begin them too.
@@ -23,6 +24,7 @@ None.
 - Candidates that cover more letters come first. Then come exact spellings before guesses (`xi` for xiang), then what was chosen most often, and then dictionary weight. Each text is listed once.
 - A learned phrase weighs what the dictionary gives it under the same pinyin, or else 0. A count of 0 ranks as never chosen, but is still saved. In a sentence, words with the same pinyin and the same count go by weight too.
 - A sentence leads the list only if no single phrase covers as much without a guess. It reaches about 64 letters, and its last words are chosen to suit the letters that follow. The rest of a longer line is offered once it's selected.
+- If the letters are all whole syllables that can make a sentence, the sentence has no guess, so `woxihua` doesn't give 我喜欢. A single phrase still leads by a guess if its text is the likeliest reading, as 你好 does for `niha`, and then no sentence is offered. Any other line's sentence may guess.
 - The line is drawn split as the highlighted candidate reads it. Candidates don't depend on the cursor.
 - A digit with no candidate, including 0, is consumed and does nothing. Space with no candidates commits the line as it stands.
 - Backspace at the end of the line erases letters added since the last selection before it undoes that. So it goes on erasing while any of them is left, even one that was put in the middle. Right after the selected text, it always undoes.

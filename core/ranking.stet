@@ -39,7 +39,8 @@ pub fn rank(splits: Splits, dictionary: Lexicon, learned: Lexicon) -> List<Candi
   offers.sort_by(offer => offer.order())
 
   var candidates = List<Candidate>(), listed = Set<Text>()
-  if best_sentence(splits, dictionary, learned) is some(sentence)
+  if choose_sentence(splits, offers, dictionary, learned) is some(sentence)
+      and sentence.words.size > 1
       and not readings.any(reading => reading.outranks(sentence)) {
     listed.add(sentence.text)
     candidates.push(as_phrase(sentence, offers) else sentence)
@@ -196,25 +197,62 @@ const guess_likelihood = 0.02
 const unseen_choices = 500.0
 
 // The last word of the likeliest sentence that ends at some position.
-data Step { start: Size, word: Candidate, log_likelihood: F64 }
+data Step {
+  start: Size,
+  word: Candidate,
+  log_likelihood: F64,
+  // Whether this word or an earlier one is a guess.
+  has_guess: Bool,
+}
 
-// Returns the likeliest row of words among those that reach furthest, unless that's a single word.
-fn best_sentence(splits: Splits, dictionary: Lexicon, learned: Lexicon) -> Candidate? {
+// `has_guess` covers the words in the lookahead too, since the others were chosen to suit them.
+data Sentence { candidate: Candidate, has_guess: Bool }
+
+// Returns the likeliest sentence, which may be a single word. But if whole syllables were typed and
+// can make a sentence as they are, only a single phrase may change one of them.
+fn choose_sentence(
+  splits: Splits,
+  offers: [Offer],
+  dictionary: Lexicon,
+  learned: Lexicon,
+) -> Candidate? {
+  likeliest = try best_sentence(splits, dictionary, learned, may_guess: true)
+  if likeliest.has_guess
+      and splits.is_whole
+      and as_phrase(likeliest.candidate, offers) is none
+      and best_sentence(splits, dictionary, learned, may_guess: false) is some(exact) {
+    return exact.candidate
+  }
+
+  likeliest.candidate
+}
+
+// Returns the likeliest row of words among those that reach furthest. If it may not guess, that has
+// to get through all the letters that are searched.
+fn best_sentence(
+  splits: Splits,
+  dictionary: Lexicon,
+  learned: Lexicon,
+  may_guess: Bool,
+) -> Sentence? {
   claim if result is some(sentence) {
-    sentence.reads(splits.typed, skip_apostrophes(splits.typed, 0))
+    sentence.candidate.reads(splits.typed, skip_apostrophes(splits.typed, 0))
   }
 
   first = skip_apostrophes(splits.typed, 0)
   horizon = first + sentence_horizon
+  search_end = min(horizon + lookahead, splits.typed.size)
   var best = Map<Int, Step>()
-  for start in first..min(horizon + lookahead, splits.typed.size) {
+  for start in first..search_end {
     invariant leads_back(best, splits.typed, first, splits.typed.size)
 
     so_far = if start == first { 0.0 } else { best.get(start)?.log_likelihood else continue }
+    follows_a_guess = best.get(start)?.has_guess else false
     for reading in readings_at(splits, start, dictionary, learned) {
       invariant leads_back(best, splits.typed, first, splits.typed.size)
       invariant start == first or best.has(start)
 
+      if reading.is_guess and not may_guess { continue }
       phrase = reading.branch.finished().max_by(phrase => (phrase.weight, phrase.dictionary_weight))
         else panic("a reading that was found spells a phrase")
 
@@ -224,11 +262,14 @@ fn best_sentence(splits: Splits, dictionary: Lexicon, learned: Lexicon) -> Candi
         continue
       }
 
-      best[reading.next] = Step { start, word: offer.candidate(), log_likelihood }
+      has_guess = follows_a_guess or reading.is_guess
+      best[reading.next] = Step { start, word: offer.candidate(), log_likelihood, has_guess }
     }
   }
 
   var at = try best.keys().max()
+  if at < search_end and not may_guess { return none }
+  has_guess = (try best.get(at)).has_guess
   while best.get(at) is some(step) and step.start >= horizon {
     decreases at
     invariant best.has(at)
@@ -249,15 +290,17 @@ fn best_sentence(splits: Splits, dictionary: Lexicon, learned: Lexicon) -> Candi
     words.insert(0, step.word)
   }
 
-  if words.size < 2 { return none }
+  covered = (try words.last()).covered
   prove at == first
   proof texts_join(words)
-  Candidate {
+  candidate = Candidate {
     text: words.map(word => word.text).join(""),
     words: words.flat_map(word => word.words),
     ends: words.flat_map(word => word.ends),
-    covered: words[words.size - 1].covered,
+    covered,
   }
+
+  Sentence { candidate, has_guess }
 }
 
 // The logarithm in millionths. Whole numbers add up exactly, so a tie stays one in any order.

@@ -49,7 +49,12 @@ pub data Piece {
 } where 1 <= letters.size <= max_syllable_size
 
 // The best splits of what was typed, as the pieces that start at each position, shortest first.
-pub type Splits { pub readonly typed: List<Ascii>, pub readonly pieces: List<List<Piece>> }
+pub type Splits {
+  pub readonly typed: List<Ascii>,
+  pub readonly pieces: List<List<Piece>>,
+  // Whether they're nothing but whole syllables.
+  pub readonly is_whole: Bool,
+}
   claim @pieces.size == @typed.size
   // Any letters can be split, however badly they're spelled.
   claim every start, options in @pieces { options.is_empty() == (@typed[start] == '\'') }
@@ -88,7 +93,7 @@ pub fn Syllabary.split(self, typed: [Ascii]) -> Splits {
     flaws[start] = fewest
   }
 
-  Splits { typed, pieces }
+  Splits { typed, pieces, is_whole: flaws[skip_apostrophes(typed, 0)] == 0 }
 }
 
 fn Syllabary.pieces_at(self, typed: [Ascii], start: Size) -> List<Piece> {
