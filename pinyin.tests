@@ -833,3 +833,16 @@ test "a line keeps its guesses only if no sentence can be made of whole syllable
   // There's no character for ha by itself.
   expect Desktop.new("我\two\n好\thao\n哈哈\tha ha").first_for("wowoha") == "我我好"
 }
+
+test "a file with CR alone for line ends is refused, even if it begins with a comment" {
+  file = "# mine\r尼号\tni hao\t1\r"
+  expect Engine.new(file, 5) fails :dictionary(BadLine { number: 1, .. })
+
+  var desktop = Desktop.new()
+  desktop.write("shi2")
+  expect desktop.engine.load_learned(file) fails BadLine { number: 1, .. }
+  expect desktop.saved() == ["时 1"]
+
+  desktop.engine.load_learned(file.replace("\r", "\r\n"))
+  expect desktop.saved() == ["尼号 1"]
+}

@@ -31,6 +31,15 @@ dist/demo "$work/bad.dict" "$work/learned" 2> "$work/error" || status=$?
 test "$status" = 1
 grep -q 'bad.dict:2: expected syllables' "$work/error"
 
+# A learned file that can't be read isn't saved over.
+printf '# mine\r尼号\tni hao\t1\r' > "$work/unreadable"
+cp "$work/unreadable" "$work/before"
+status=0
+dist/demo data/sample.dict "$work/unreadable" ni1 > /dev/null 2> "$work/error" || status=$?
+cmp "$work/before" "$work/unreadable"
+test "$status" = 1
+grep -q 'unreadable:1: ' "$work/error"
+
 # A pipe has no size, and this one holds more than a single read gives.
 { yes '# padding' | head -n 20000; cat data/sample.dict; } |
   dist/demo /dev/stdin "$work/piped" nihao1 | grep 'commit 你好'
