@@ -57,3 +57,22 @@ test "files that are joined have the phrases that each has alone" (files: List<S
   expect parse(files.map(file => file.contents()).join(""))
     == files.flat_map(file => parse(file.contents()))
 }
+
+table LineEnd | text: Str {
+  lf          | "\n"
+  cr_lf       | "\r\n"
+  padded      | "\r \t\r\n"
+  cr          | "\r"
+}
+
+test "whatever its line ends, a file gives all of its phrases or is refused" (
+  rows: List<(Row, LineEnd)>,
+) {
+  file = rows.map(((row, end)) => "{row.line.trim()}{end.text}").join("")
+  phrases = parse(file) catch _ {
+    expect rows.any(((_, end)) => end is :cr)
+    return
+  }
+
+  expect phrases == rows.flat_map(((row, _)) => parse(row.line))
+}
