@@ -54,7 +54,11 @@ pub fn parse(file: [u8]) -> List<Phrase> fails BadLine {
     unmarked = text.replace(byte_order_mark, "")
     line = unmarked.trim()
     if line.has(0) { fail BadLine { number, fault: :zero_byte } }
-    if line.is_empty() or line.starts_with("#") { continue }
+
+    // If CR alone ends a file's lines, a comment would hide all the rest.
+    is_comment = line.starts_with("#")
+    if is_comment and line.has('\r') { fail BadLine { number, fault: :wrong_columns } }
+    if line.is_empty() or is_comment { continue }
     phrases.push(parse_line(line) catch fault { fail BadLine { number, fault } })
   }
 
