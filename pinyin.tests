@@ -846,3 +846,22 @@ test "a file with CR alone for line ends is refused, even if it begins with a co
   desktop.engine.load_learned(file.replace("\r", "\r\n"))
   expect desktop.saved() == ["尼号 1"]
 }
+
+test "a phrase with a syllable that has no vowel leads when it's typed in full, and is learned" {
+  var desktop = Desktop.new("姐儿们\tjie r men\t900\n鸡\tji\t5\n二\ter\t5\n门\tmen\t5")
+  desktop.write("jiermen")
+  expect desktop.page() == "姐儿们 鸡" and (try desktop.window).line == "jie r men"
+  desktop.write(" jiermen ")
+  expect desktop.document == "姐儿们姐儿们" and desktop.saved() == ["姐儿们 2"]
+}
+
+test "a syllable with no vowel ranks as any other, and is still an initial" {
+  var desktop = Desktop.new(concat([sample_dictionary, "嗯\tn\t5000\n嗯啊\tn a\t50\n那\tna\t9000"]))
+  expect desktop.page_for("na") == "那 嗯啊"
+  expect desktop.first_for("nh") == "你好"
+  expect desktop.page_for("xian") == "先 现 线 西安 想"
+  expect desktop.page_for("n") == "你 能 那 年 嗯"
+
+  desktop.write("na2")
+  expect desktop.page_for("na") == "嗯啊 那"
+}
