@@ -71,7 +71,7 @@ test "a guessed phrase comes first if it reaches further than a sentence may" {
 }
 
 // With these, most runs of letters can be split in several ways.
-type Syllable = a | an | na | nan | xi | xia | xian
+type Syllable = a | an | n | na | nan | ng | xi | xia | xian
 type Typed = whole(Syllable) | initial(Syllable) | apostrophe
 type Word = List<Syllable> where 1 <= it.size <= 3
 

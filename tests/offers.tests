@@ -4,7 +4,7 @@ import pinyin { Engine, Instructions, Key, KeyEvent }
 import ../core/phrases { parse }
 
 // Some of these begin with others, and most runs of them can be split in several ways.
-type Syllable = a | an | na | nan
+type Syllable = a | an | na | nan | n
 
 // Each syllable has two characters, so that there's a choice to make.
 data Character { syllable: Syllable, is_second: Bool }
@@ -77,12 +77,15 @@ fn offered(engine: Engine, letters: Str) -> List<Text> {
   candidates
 }
 
-test "exact phrases go by how often they were chosen, and then by weight" (entries: List<Entry>) {
+test "exact phrases are all offered, by how often they were chosen and then by weight" (
+  entries: List<Entry>,
+) {
   engine = engine_with(entries)
   for entry in entries {
     letters = letters_of(text_of(entry.word))
     exact = offered(engine, letters)
       .filter(text => letters_of(text) == letters and is_known(entries, text))
+    expect exact.has(text_of(entry.word)) == is_known(entries, text_of(entry.word))
     expect exact.map(text => standing(entries, text)).reversed().is_sorted()
   }
 }
@@ -155,7 +158,9 @@ test "choosing a phrase's text counts once for it, and for nothing else" (
   }
 }
 
-type Row = List<Word> where 2 <= it.size <= 4
+// Inside a longer line, n is an initial.
+type WholeWord = Word where it.all(c => c.syllable is not :n)
+type Row = List<WholeWord> where 2 <= it.size <= 4
 
 test "a line of the dictionary's words is never led by a sentence that changes a syllable" (
   row: Row,
