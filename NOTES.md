@@ -1,7 +1,7 @@
 # Notes
 
 ## Open questions
-None.
+- Should `n` alone lead with 嗯, if the dictionary spells it so? It's an exact phrase, but the letter is an initial too. For now 嗯 ranks among the phrases that n begins, by count and weight.
 
 ## Rules that always hold
 1. **One owner.** Each key is either consumed or passed through, exactly once. None is lost or typed twice, and the application is never left with a key stuck down.
@@ -17,10 +17,12 @@ None.
 11. **Only that phrase.** Forgetting one phrase never changes what was learned for another.
 12. **My choices.** Of two exact phrases for the same letters, the one that I've chosen more often comes first, and at equal counts the commoner does.
 13. **Whole syllables.** When I type nothing but whole syllables that can make a sentence, no sentence that changes one of them is put first.
+14. **In full.** A dictionary phrase is always offered when I type exactly its pinyin.
 
 ## Other rules
 - The syllables are those that the dictionary uses. One of over six letters is refused, as no pinyin is that long. `lue` and `nue` are the same as `lve` and `nve`, so `lu` and `nu` begin them too.
-- Letters are read as initials or unfinished syllables only as far as no split into whole syllables does better. So `xian` is never xia'n.
+- Letters are read as initials or unfinished syllables only as far as no split into whole syllables does better. So `xian` is never xia and an initial n.
+- A dictionary or learned phrase whose pinyin is exactly the unselected letters is an exact phrase, however else they split. Otherwise a syllable with no vowel counts as an initial, so a line that needs one keeps its guesses.
 - Candidates that cover more letters come first. Then come exact spellings before guesses (`xi` for xiang), then what was chosen most often, and then dictionary weight. Each text is listed once.
 - A learned phrase weighs what the dictionary gives it under the same pinyin, or else 0. A count of 0 ranks as never chosen, but is still saved. In a sentence, words with the same pinyin and the same count go by weight too.
 - A sentence leads the list only if no single phrase covers as much without a guess. It reaches about 64 letters, and its last words are chosen to suit the letters that follow. The rest of a longer line is offered once it's selected.

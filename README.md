@@ -54,6 +54,8 @@ Text is UTF-8, with a size. It has no zero byte, in it or after it, and a file t
 
 A dictionary is UTF-8 text, like [data/sample.dict](data/sample.dict). Each line has a phrase, its pinyin and an optional weight, with tabs between them. Syllables have no tones, and have spaces or apostrophes between them. A larger weight means more common, and a line that begins with `#` is a comment. Lines end with LF or CR LF, and files may be joined end to end. CR alone doesn't end a line, so a comment that has one with more than blank space after it is refused, as `wrong_columns`. Learned phrases are saved in the same format.
 
+A syllable may have no vowel, as in `jie r men` for 姐儿们. Such a phrase is offered whenever the unselected letters are exactly its pinyin. Inside a longer line, the `r` only counts as an initial, so the letters may split another way (ji'er'men) and miss the phrase. To find it there, type `jie'r'men`, or select what's before it and type the rest afterward.
+
 ## Keys
 
 The engine starts in Chinese. In a text field, a tap of Shift by itself switches to English or back, as it comes up. Switching to English commits an unfinished line as Enter does, and then every key that's pressed passes through.

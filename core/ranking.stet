@@ -5,7 +5,7 @@ part proofs/ranking
 import ./lexicon { Branch, Lexicon }
 import ./phrases { Phrase, Weight, respelled_completion }
 import ./spelling { add_word, spells, stands_for }
-import ./syllables { Piece, Splits, is_unbroken, skip_apostrophes }
+import ./syllables { Piece, Splits, is_unbroken, literal_pieces, skip_apostrophes }
 
 pub data Candidate {
   text: Text,
@@ -28,7 +28,11 @@ pub fn rank(splits: Splits, dictionary: Lexicon, learned: Lexicon) -> List<Candi
   claim every candidate in result { candidate.reads(splits.typed, 0) }
 
   first = skip_apostrophes(splits.typed, 0)
-  readings = readings_at(splits, first, dictionary, learned)
+
+  // The best splits can miss a phrase that's typed in full, as ji'er'men does jie'r'men.
+  in_full = readings_at(splits, first, dictionary, learned, is_literal: true)
+    .filter(reading => reading.next == splits.typed.size)
+  readings = readings_at(splits, first, dictionary, learned) + in_full
   var offers = List<Offer>()
   for reading in readings {
     invariant every offer in offers { offer.reads(splits.typed, first) }
@@ -105,12 +109,14 @@ fn as_phrase(sentence: Candidate, offers: [Offer]) -> Candidate? {
     .map(offer => offer.candidate())
 }
 
-// Returns each reading of the letters from `start` that spells a phrase.
+// Returns each reading of the letters from `start` that spells a phrase. A literal one may split
+// them anywhere, but takes no letters for the start of a longer syllable.
 fn readings_at(
   splits: Splits,
   start: Size,
   dictionary: Lexicon,
   learned: Lexicon,
+  is_literal: Bool = false,
 ) -> List<Reading> {
   require start <= splits.typed.size
   claim every reading in result { reading.reads(splits.typed, start) and start < reading.next }
@@ -132,7 +138,8 @@ fn readings_at(
 
     place = (copy reading.branch.prefix, reading.is_learned, reading.next, reading.is_guess)
     if not seen.put(place) { continue }
-    if splits.pieces.get(reading.next) is some(pieces) {
+    if splits.pieces.get(reading.next) is some(best) {
+      pieces = if is_literal { literal_pieces(splits.typed, reading.next)[..] } else { best[..] }
       for piece in pieces {
         for branch in follow(reading.branch, piece) {
           proof reads_one_more_piece(reading, splits.typed, start, piece, branch)

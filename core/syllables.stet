@@ -115,6 +115,23 @@ fn Syllabary.pieces_at(self, typed: [Ascii], start: Size) -> List<Piece> {
   pieces
 }
 
+// Returns each run of letters from `start` as a whole syllable, however bad a split that would
+// make.
+pub fn literal_pieces(typed: [Ascii], start: Size) -> List<Piece> {
+  claim every piece in result { is_unbroken(typed, start, piece) }
+
+  var pieces = List<Piece>()
+  for last in start..min(start + max_syllable_size, typed.size) {
+    if typed[last] is not 'a'..='z' { break }
+    end = last + 1
+    written = Text.of(copy typed[start..end])
+    letters = standard_form(written)
+    pieces.push(Piece { letters, fit: :whole, end, next: skip_apostrophes(typed, end) })
+  }
+
+  pieces
+}
+
 // An initial may stand for a syllable anywhere. Any more of one is taken as unfinished only where
 // the letters stop, or else "nihao" would match every phrase from nian'hao to niu'hao.
 fn Syllabary.fit(self, letters: Str, following: Ascii?) -> Fit {
