@@ -2,7 +2,7 @@
 
 import ./lexicon { Lexicon }
 import ./line { Selection, forms, have_chosen }
-import ./phrases { BadLine, Phrase }
+import ./phrases { BadLine, Phrase, is_terminated }
 import ./syllables { Syllabary }
 
 pub type Vocabulary {
@@ -50,6 +50,8 @@ pub fn Vocabulary.learn(edit self, selections: [Selection]) {
 }
 
 fn Vocabulary.count_use(edit self, text: Str, spelling: Str) {
+  require is_terminated(spelling)
+
   @learned.count_use(text, spelling, @dictionary.weight_of(text, spelling))
 }
 
