@@ -28,11 +28,13 @@ pub fn rank(splits: Splits, dictionary: Lexicon, learned: Lexicon) -> List<Candi
   claim every candidate in result { candidate.reads(splits.typed, 0) }
 
   first = skip_apostrophes(splits.typed, 0)
+  split = readings_at(splits, first, dictionary, learned)
 
   // The best splits can miss a phrase that's typed in full, as ji'er'men does jie'r'men.
   in_full = readings_at(splits, first, dictionary, learned, is_literal: true)
     .filter(reading => reading.next == splits.typed.size)
-  readings = readings_at(splits, first, dictionary, learned) + in_full
+  readings =
+    split + in_full.filter(reading => not split.any(known => known.place() == reading.place()))
   var offers = List<Offer>()
   for reading in readings {
     invariant every offer in offers { offer.reads(splits.typed, first) }
@@ -71,6 +73,11 @@ data Reading {
   ends: List<Size> = [],
   // Whether a whole syllable was read as the start of a longer one.
   is_guess: Bool = false,
+}
+
+// Readings with the same place have the same phrases, and can go on in the same ways.
+fn Reading.place(self) -> (List<u8>, Bool, Size, Bool) {
+  (copy @branch.prefix, @is_learned, @next, @is_guess)
 }
 
 // A sentence is only the engine's opinion, so it gives way to a phrase that covers more, or that
@@ -136,8 +143,7 @@ fn readings_at(
     invariant every done in found { done.reads(splits.typed, start) and start < done.next }
     invariant every done in found { not done.branch.finished().is_empty() }
 
-    place = (copy reading.branch.prefix, reading.is_learned, reading.next, reading.is_guess)
-    if not seen.put(place) { continue }
+    if not seen.put(reading.place()) { continue }
     if splits.pieces.get(reading.next) is some(best) {
       pieces = if is_literal { literal_pieces(splits.typed, reading.next)[..] } else { best[..] }
       for piece in pieces {
