@@ -54,7 +54,7 @@ Text is UTF-8, with a size. It has no zero byte, in it or after it, and a file t
 
 A dictionary is UTF-8 text, like [data/sample.dict](data/sample.dict). Each line has a phrase, its pinyin and an optional weight, with tabs between them. Syllables have no tones, and have spaces or apostrophes between them. A larger weight means more common, and a line that begins with `#` is a comment. Lines end with LF or CR LF, and files may be joined end to end. CR alone doesn't end a line, so a comment that has one with more than blank space after it is refused, as `wrong_columns`. Learned phrases are saved in the same format.
 
-A syllable may have no vowel, as in `jie r men` for 姐儿们. Such a phrase is offered whenever the unselected letters are exactly its pinyin. Inside a longer line, the `r` only counts as an initial, so the letters may split another way (ji'er'men) and miss the phrase. To find it there, type `jie'r'men`, or select what's before it and type the rest afterward.
+A syllable may have no vowel, as in `jie r men` for 姐儿们. Such a phrase is offered whenever the unselected letters are exactly its pinyin. Inside a longer line, the `r` only counts as an initial, so the letters may split another way (ji'er'men) and miss the phrase. To find it there, type `jie'r'men`.
 
 ## Keys
 
@@ -126,13 +126,13 @@ A release's `pinyin.h` lists three claims on `Engine`, about passwords and forge
 
 The proofs don't say that the right candidates are offered, or that anything is learned or saved. These are only tested:
 
-- **What's offered:** that a phrase is offered at all, which splits are best, and the ranking, including after a phrase is forgotten.
+- **What's offered:** that a phrase is offered at all, which splits are best, and the ranking, including after a phrase is forgotten. So it's only tested that exact phrases go by count and then weight, that a sentence keeps whole syllables as they were typed, and that a phrase is offered when it's typed in full.
 - **Pinyin:** that a candidate has the pinyin that its file gave, or that was learned. The apostrophe rule depends on this.
-- **Learning:** which phrases a commit teaches, and their counts. That includes that a mark after a line isn't learned, that a switch learns what Enter would, and that forgetting during a line leaves its other phrases to be learned.
-- **Files:** the rest of reading and writing them. So a forgotten phrase is proved to be gone from the engine, but only tested to be left out of a save.
+- **Learning:** which phrases a commit teaches, and their counts. That includes that choosing a phrase's text counts for that phrase and not its parts, that a mark after a line isn't learned, that a switch learns what Enter would, and that forgetting during a line leaves its other phrases to be learned.
+- **Files:** the rest of reading and writing them, such as refusing CR alone for line ends. So a forgotten phrase is proved to be gone from the engine, but only tested to be left out of a save.
 - **Drawing:** where paging moves the highlight, and where the line's spaces and cursor go.
 - **Running:** the C interface, that each call ends, and how soon.
 
-tests/sessions.tests checks the rules over generated sessions, core/line.tests compares editing with a plain model, and test/hosts.sh runs the C callers.
+tests/sessions.tests checks the rules over generated sessions, tests/offers.tests checks ranking and counting over generated dictionaries, core/line.tests compares editing with a plain model, and test/hosts.sh runs the C callers.
 
 hosts/c/load.c tries a generated dictionary of 500,000 phrases. That takes about 0.2 s and 100 MB to load, and a key then takes about 0.1 ms. The worst case found, a long line of nothing but initials, takes about 25 ms a key, or 50 ms if a few syllables are far commoner than the rest. Forgetting one of 500,000 learned phrases takes about 5 ms. The ranking hasn't been tuned on a real dictionary.
