@@ -1,8 +1,5 @@
 # Notes
 
-## Open questions
-- Should `n` alone lead with 嗯, if the dictionary spells it so? It's an exact phrase, but the letter is an initial too. For now 嗯 ranks among the phrases that n begins, by count and weight.
-
 ## Rules that always hold
 1. **One owner.** Each key is either consumed or passed through, exactly once. None is lost or typed twice, and the application is never left with a key stuck down.
 2. **Undo.** Undoing a partial selection gives me back exactly the letters that I typed.
@@ -20,45 +17,39 @@
 14. **In full.** A dictionary phrase is always offered when I type exactly its pinyin.
 
 ## Other rules
+[README.md](README.md) gives the keys, the marks, the files and the limits. These are the rest.
+
+### Reading the letters
 - The syllables are those that the dictionary uses. One of over six letters is refused, as no pinyin is that long. `lue` and `nue` are the same as `lve` and `nve`, so `lu` and `nu` begin them too.
-- Letters are read as initials or unfinished syllables only as far as no split into whole syllables does better. So `xian` is never xia and an initial n.
-- A dictionary or learned phrase whose pinyin is exactly the unselected letters is an exact phrase, however else they split. Otherwise a syllable with no vowel counts as an initial, so a line that needs one keeps its guesses.
-- Candidates that cover more letters come first. Then come exact spellings before guesses (`xi` for xiang), then what was chosen most often, and then dictionary weight. Each text is listed once.
-- A learned phrase weighs what the dictionary gives it under the same pinyin, or else 0. A count of 0 ranks as never chosen, but is still saved. In a sentence, words with the same pinyin and the same count go by weight too.
-- A sentence leads the list only if no single phrase covers as much without a guess. It reaches about 64 letters, and its last words are chosen to suit the letters that follow. The rest of a longer line is offered once it's selected.
-- If the letters are all whole syllables that can make a sentence, the sentence has no guess, so `woxihua` doesn't give 我喜欢. A single phrase still leads by a guess if its text is the likeliest reading, as 你好 does for `niha`, and then no sentence is offered. Any other line's sentence may guess.
+- Letters are read as initials or unfinished syllables only as far as no split into whole syllables does better. So `xian` is never xia and an initial n. With a full dictionary, 今天 vanishes at `jintia` (jin'ti'a) until the n is typed, and `tam` (ta'm) doesn't find 天安门.
+- Reading a whole syllable as the start of a longer one, such as `xi` for xiang, is a guess. a, e and o count as guesses, and not as initials, so `xa` may put the sentence 想啊 before 西安.
+- A dictionary or learned phrase whose pinyin is exactly the unselected letters is an exact phrase, however else they split, and even if the dictionary lacks its syllables.
+- A syllable with no vowel is an initial too. So `n` alone ranks 嗯 among the phrases that n begins, by count and weight, and a longer line that needs such a syllable keeps its guesses.
 - The line is drawn split as the highlighted candidate reads it. Candidates don't depend on the cursor.
-- A digit with no candidate, including 0, is consumed and does nothing. Space with no candidates commits the line as it stands.
-- Backspace at the end of the line erases letters added since the last selection before it undoes that. So it goes on erasing while any of them is left, even one that was put in the middle. Right after the selected text, it always undoes.
-- Only committed selections are learned. A line of several selections and up to eight syllables also becomes a new phrase. Nothing learned expires. If a learned file has a phrase twice, its counts are added up. In a dictionary, its larger weight ranks it.
+
+### Ranking
+- Phrases that cover more letters come first. Then come exact spellings before guesses, and then they go by count and by weight. In a sentence, words with the same pinyin and the same count go by weight too.
+- Each text is listed once, for the most letters that it can cover. So in `qinge`, 亲 takes `qing` if the dictionary has that rare reading, and the user has to type `qin'ge`.
+- If a dictionary has a phrase twice, its larger weight ranks it. A learned phrase weighs what the dictionary gives it under the same pinyin, or else 0.
+- A sentence leads the list only if no single phrase covers more, or as much without a guess.
+- A sentence reaches about 64 letters, and its last words are chosen to suit the letters that follow. The rest of a longer line is offered once it's selected, and punctuation commits that rest unconverted.
+- If the letters are all whole syllables that can make a sentence, the sentence has no guess, so `woxihua` doesn't give 我喜欢. A single phrase still leads by a guess if its text is the likeliest reading, as 你好 does for `niha`, and then no sentence is offered. Any other line's sentence may guess.
+
+### Learning
+- Only committed selections are learned, and never a mark. A line of several selections and up to eight syllables also becomes a new phrase. Nothing learned expires.
 - A candidate with the text of a dictionary or learned phrase that fits the same letters counts once for that phrase, and not for its parts. Any other sentence counts for each of its words. Parts that are selected one by one still count for themselves.
-- When the focus moves, the releases of keys that are still down pass through.
-- When the focus moves, an unfinished line is dropped. Committing it could put it in the wrong field.
-- Chinese can't be typed in a password field. Every key goes to the application, since a candidate window would put the password on the screen.
-- A phrase isn't offered by its initials or an unfinished syllable when those letters also split into whole syllables. So with a full dictionary, 今天 vanishes at `jintia` (jin'ti'a) until the n is typed, and `tam` (ta'm) doesn't find 天安门.
-- a, e and o count as guesses, and not as initials. So `xa` may put the sentence 想啊 before 西安.
-- Punctuation converts just the highlighted candidate, so letters beyond a sentence's reach are committed as they are.
-- A text that can cover more letters or fewer is listed for the most. So in `qinge`, 亲 takes `qing` if the dictionary has that rare reading, and the user has to type `qin'ge`.
-- Telling a repeat from a press is the daemon's duty. If a key is pressed twice with no release between, and only the first press passes through, the application misses its release.
-
-### Modes
-- The engine starts in Chinese, and keeps its mode when the focus moves. All instructions give the resulting mode. In both modes, releases follow their presses.
-- In a text field, a tap of Shift switches modes on its release. Shift always passes through.
-- A tap is a press and release of the same Shift key, neither as a shortcut. A press or repeat of another key between them spoils it, and so does a click or a change of focus or mode. Shift's own repeats and other keys' releases don't.
-- The two Shift keys are told apart by their codes. Pressing one spoils the other's tap, and can begin its own. A click spoils a tap even if its number has no candidate.
-- The daemon can ask for either mode in any field. Asking for the current one changes nothing, so it doesn't spoil a tap or end a number.
-- Switching to English commits an unfinished line and learns from it, just as Enter does.
-
-### Marks
-- In Chinese, in a text field, each press or repeat of `, . ? ! : ; \ ( ) < > [ ] ^ _ $` is consumed and commits ， 。 ？ ！ ： ； 、 （ ） 《 》 【 】 …… —— ￥, unless it's a shortcut.
-- With a line, the mark follows the highlighted candidate and any letters after it, in the same commit. Marks are never learned.
-- `"` gives “ and ” by turns. With no line, `'` gives ‘ and ’ by turns, counted separately. Both go back to opening when the focus moves. A change of mode leaves their turns alone, and so does a quote that passes through.
-- `.`, `,` and `:` pass through when the last key pressed or repeated, apart from Shift, was a digit that passed through and wasn't a shortcut. A change of focus or mode ends this, and a click doesn't.
+- If a learned file has a phrase twice, its counts are added up. A count of 0 ranks as never chosen, but the phrase is still saved, and can be forgotten.
 
 ### Forgetting
-- The daemon can have one phrase forgotten by its exact text, in any field and either mode. It goes under every pinyin, whether it was typed or loaded, even with a count of 0. Its parts and longer phrases keep their counts, and the dictionary never changes.
-- For text that hasn't been learned, the answer is no and nothing changes. That includes empty text, bytes that aren't UTF-8, and a phrase that has only been selected in the unfinished line.
-- It takes effect at once, so an unfinished line's candidates are ranked again, and the answer says what to draw. If that changes the list, the highlight goes back to the first candidate. The letters, the cursor and the selections stay.
+- Empty text and bytes that aren't UTF-8 have never been learned, so the answer for them is no.
+- Forgetting ranks an unfinished line's candidates again. If that changes the list, the highlight goes back to the first candidate.
 - A selection made before a phrase was forgotten is still committed, but doesn't teach that phrase, alone or joined to the selections before it. The line teaches all else that it would have, including a longer phrase.
-- Choosing the phrase afterward teaches it afresh, with a count of one. So does choosing a sentence that has it as a word, or making the last of the selections that form it.
-- Forgetting commits nothing, and leaves the mode, the quotes' turns, a number and a tap of Shift alone.
+- A forgotten phrase that's chosen again starts from a count of one.
+
+### Keys and the focus
+- In a line, a digit with no candidate, including 0, is consumed. Space with no candidates commits the line as it stands.
+- When the focus moves, an unfinished line is dropped, since committing it could put it in the wrong field. The mode is kept, and the releases of keys that are still down pass through.
+- A tap is a press and release of the same Shift key, neither as a shortcut. A press or repeat of another key between them spoils it, and so does any click or a change of focus or mode. Shift's own repeats and other keys' releases don't. The other Shift key counts as another key, and can begin its own tap.
+- Each repeat of a key with a mark gives the mark again.
+- Double and single quotes take their turns separately. A change of mode doesn't use or reset a turn, and nor does a quote that passes through.
+- `.`, `,` and `:` pass through when the last key pressed or repeated, apart from Shift, was a digit that passed through and wasn't a shortcut. A change of focus or mode ends this, and a click doesn't.

@@ -32,7 +32,7 @@ Include `pinyin.h`, and start from [hosts/c/demo.c](hosts/c/demo.c).
 |-|-|
 | `pinyin_Engine_new(dictionary, page_size)` | At the start, with the dictionary file's contents. It fails on a bad line, or a page size outside 1 to 9 |
 | `pinyin_Engine_focus(&engine, field)` | The focus moves to a `text` field, a `password` field or `no_field`. A new engine passes every key through until it's told of a text field |
-| `pinyin_Engine_key(&engine, &event)` | A key is pressed, repeats or is released. Report a repeat as `repeat`, and not as another press. Report either Shift key as `pinyin_Key_shift`, each with its own `code` |
+| `pinyin_Engine_key(&engine, &event)` | A key is pressed, repeats or is released. Report a repeat as `repeat`, and not as another press, or the application may miss the release. Report either Shift key as `pinyin_Key_shift`, each with its own `code` |
 | `pinyin_Engine_click(&engine, number)` | A candidate is clicked. Report any other click as number 0, so that Shift and a click isn't taken for a tap |
 | `pinyin_Engine_set_mode(&engine, mode)` | To ask for `chinese` or `english`, in any field. Asking for the current mode changes nothing |
 | `pinyin_Engine_save_learned(&engine)`, `pinyin_Engine_load_learned(&engine, file)` | To keep preferences between runs. Loading an empty file forgets them |
@@ -58,7 +58,7 @@ A syllable may have no vowel, as in `jie r men` for 姐儿们. Such a phrase is 
 
 ## Keys
 
-The engine starts in Chinese. In a text field, a tap of Shift by itself switches to English or back, as it comes up. Switching to English commits an unfinished line as Enter does, and then every key that's pressed passes through.
+The engine starts in Chinese. In a text field, a tap of Shift by itself switches to English or back, as it comes up. Switching to English commits an unfinished line and learns from it, as Enter does, and then every key that's pressed passes through. Chinese can't be typed in a password field, since the candidates would put the password on the screen.
 
 In Chinese, a letter from a to z starts a line. With no line, every other key belongs to the application, unless it has a mark. With one:
 
@@ -66,7 +66,7 @@ In Chinese, a letter from a to z starts a line. With no line, every other key be
 |-|-|
 | a to z, `'` | Goes in at the cursor. Type `v` for ü, and `'` to force a syllable break |
 | 1 to 9, Space | Selects that candidate, or the highlighted one. The line is committed once no letters are left |
-| Backspace | Undoes a selection that was just made, or else erases a letter |
+| Backspace | Undoes the last selection if the cursor is right after it, or is at the end of the line and no letter added since is left. Otherwise it erases a letter |
 | Left, Right, Home, End, Delete | Edit the letters that aren't selected |
 | Up, Down | Move the highlight |
 | `-`, `=`, Page Up, Page Down | Turn the page |

@@ -126,8 +126,8 @@ pub spec fn Line.is_edit_of(self, before: Line, change: Edit) -> Bool {
   }
 }
 
-// **Undo.** The rule in NOTES.md: Backspace undoes right after the selected text, and at the end of
-// the line once no letter is left that was added since the last selection.
+// **Undo.** The rule in README.md: Backspace undoes right after the selected text, and at the end
+// of the line once no letter is left that was added since the last selection.
 spec fn Line.is_ready_to_undo(self) -> Bool {
   not @selections.is_empty()
     and (@cursor == 0 or (@cursor == @open.size and @has_no_added_letter()))

@@ -60,7 +60,7 @@ test "any number of selections can be undone, one at a time" (typed: List<Ascii>
   expect line.open == typed and line.selections.is_empty()
 }
 
-// The rule for Backspace in NOTES.md, by the time at which each thing was done.
+// The rule for Backspace in README.md, by the time at which each thing was done.
 data TimedLetter { letter: Ascii, time: Int }
 data TimedSelection { letters: List<TimedLetter>, time: Int }
 
