@@ -1,76 +1,5 @@
 import ./core/samples { sample_dictionary }
-
-// A daemon and an application, which do as the engine says.
-type Desktop {
-  engine: Engine,
-  document: Text = "",
-  window: View? = none,
-  indicator: Mode = :chinese,
-}
-
-fn Desktop.new(dictionary: [u8] = sample_dictionary) -> Desktop {
-  var desktop = Desktop { engine: Engine.new(dictionary, 5) }
-  desktop.focus(:text)
-  desktop
-}
-
-fn Desktop.focus(edit self, field: Field) { @follow(@engine.focus(field)) }
-
-fn Desktop.ask_for(edit self, mode: Mode) { @follow(@engine.set_mode(mode)) }
-
-// Returns each phrase that was learned, with how often it was chosen.
-fn Desktop.learned(self) -> List<Text> {
-  @engine.vocabulary.learned.phrases.map(phrase => "{phrase.text} {phrase.weight}")
-}
-
-fn Desktop.follow(edit self, instructions: Instructions) {
-  @document.add(instructions.commit)
-  @window = instructions.show
-  @indicator = instructions.mode
-}
-
-// Returns whether the key was passed through.
-fn Desktop.send(
-  edit self,
-  key: Key,
-  stroke: Stroke = :press,
-  is_shortcut: Bool = false,
-  code: u32 = 0,
-) -> ignorable Bool {
-  instructions = @engine.key(KeyEvent { code, key, stroke, is_shortcut })
-  @follow(instructions)
-  if instructions.pass_through
-      and not is_shortcut
-      and stroke is not :release
-      and key is :character(point)
-      and Char.of(point) is some(c) {
-    @document.push_char(c)
-  }
-
-  instructions.pass_through
-}
-
-const left_shift: u32 = 42
-const right_shift: u32 = 54
-
-fn Desktop.shift(edit self, stroke: Stroke, is_shortcut: Bool = false, code: u32 = left_shift) {
-  expect @send(:shift, stroke, is_shortcut, code)
-}
-
-// Presses and releases each key, where ⇧ is Shift.
-fn Desktop.write(edit self, typed: Str) {
-  for c in typed.chars {
-    for stroke in [Stroke.press, :release] {
-      if c == '⇧' { @shift(stroke) } else { @send(:character(u32(Int(c))), stroke) }
-    }
-  }
-}
-
-fn written(typed: Str) -> Text {
-  var desktop = Desktop.new()
-  desktop.write(typed)
-  desktop.document
-}
+import ./tests/desktop { Desktop, right_shift, written }
 
 test written {
   "nihao"           => ""
@@ -331,7 +260,7 @@ test "asking for English commits the line as Enter does, and asking for Chinese 
 
   desktop.ask_for(:english)
   expect desktop.window is none and desktop.document == "西an" and desktop.indicator is :english
-  expect desktop.learned() == ["西 1"]
+  expect desktop.saved() == ["西 1"]
 }
 
 test "English can be asked for in any field, and lasts until Chinese is" {
@@ -344,7 +273,7 @@ test "English can be asked for in any field, and lasts until Chinese is" {
   expect desktop.indicator is :english
   desktop.write("ni1, hao")
   desktop.follow(desktop.engine.click(1))
-  expect desktop.window is none and desktop.indicator is :english and desktop.learned().is_empty()
+  expect desktop.window is none and desktop.indicator is :english and desktop.saved().is_empty()
 
   desktop.ask_for(:chinese)
   desktop.write("ni1")
@@ -365,7 +294,7 @@ test "a tap of Shift commits the line and switches modes, as it comes up" {
   desktop.focus(:text)
   desktop.write(" world,⇧.")
   expect desktop.document == "hello world, world,。" and desktop.indicator is :chinese
-  expect desktop.learned().is_empty()
+  expect desktop.saved().is_empty()
 }
 
 table Interruption       | spoils_a_tap: Bool {
@@ -456,7 +385,7 @@ test "a mark is consumed, is committed with its line, and isn't learned" {
 
   for c in "shijie !^@".bytes { expect desktop.send(:character(c)) == (c == '@') }
   expect desktop.document == "你好，世界！……@"
-  expect desktop.learned() == ["你好 1", "世界 1"]
+  expect desktop.saved() == ["你好 1", "世界 1"]
 }
 
 test "each key has its mark in Chinese, and other punctuation stays as it is" {
@@ -557,19 +486,6 @@ test "a password field has no marks and no taps" {
   desktop.shift(:release)
   expect desktop.indicator is :chinese
 }
-
-fn Desktop.forget(edit self, text: [u8]) -> Bool {
-  answer = @engine.forget(text)
-  @follow(answer.instructions)
-  answer.was_learned
-}
-
-// Returns each phrase in a save, with its count.
-fn Desktop.saved(self) -> List<Text> {
-  phrases.parse(@engine.save_learned()).map(phrase => "{phrase.text} {phrase.weight}")
-}
-
-fn Desktop.page(self) -> Text { @window.map(view => view.candidates.join(" ")) else "hidden" }
 
 test "a forgotten phrase is no longer saved or offered, and its parts are" {
   var desktop = Desktop.new()
@@ -703,11 +619,6 @@ test "a sentence that was selected teaches its words, apart from one that's forg
   expect desktop.document == "我我爱v" and desktop.saved() == ["爱 1"]
 }
 
-fn Desktop.choose(edit self, text: Str) {
-  at = (@window else panic("no window")).candidates.find(text) else panic("not on the page")
-  @follow(@engine.click(at + 1))
-}
-
 // After 尼号 is learned, this types some letters, takes each step and presses Enter. A step forgets
 // a phrase (-), undoes a selection (<) or chooses a candidate.
 fn saved_after(letters: Str, steps: Str) -> Text {
@@ -739,16 +650,6 @@ test saved_after {
   "nini", "尼 -尼 尼"              => "号 1, 尼 1, 尼号 1, 尼尼 1"
   "nihao", "你 -你"                => "号 1, 尼 1, 你 1, 尼号 1"
 }
-
-// Types some letters, and returns their first page before it drops them.
-fn Desktop.page_for(edit self, letters: Str) -> Text {
-  @write(letters)
-  page = @page()
-  @send(:escape)
-  page
-}
-
-fn Desktop.first_for(edit self, letters: Str) -> Text { @page_for(letters).cut(' ').0 }
 
 test "phrases that were chosen equally often go by dictionary weight, also after a restart" {
   var desktop = Desktop.new()

@@ -2,6 +2,7 @@
 
 import pinyin { Engine, Instructions, Key, KeyEvent }
 import ../core/phrases { parse }
+import ./desktop { press }
 
 // Some of these begin with others, and most runs of them can be split in several ways.
 type Syllable = a | an | na | nan | n
@@ -57,10 +58,6 @@ fn standing(entries: [Entry], text: Str) -> (Int, Int) {
     own.sum(entry => entry.count?.number else 0),
     own.map(entry => entry.weight?.number else 0).max() else 0,
   )
-}
-
-fn press(edit engine: Engine, key: Key) -> Instructions {
-  engine.key(KeyEvent { code: 0, key, stroke: :press, is_shortcut: false })
 }
 
 // Returns the candidates on all the pages.

@@ -2,6 +2,7 @@
 
 import pinyin { Engine, Field, Instructions, Key, KeyEvent, Mode, Stroke, View }
 import ../core/samples { sample_dictionary }
+import ./desktop { press }
 
 type Letters = ni | hao | xi | an | fang | shi | zh | g | v
 type Number = Int where 0 <= it <= 9
@@ -20,10 +21,6 @@ fn engine_in(field: Field, page_size: PageSize = 5) -> Engine {
   var engine = Engine.new(sample_dictionary, page_size)
   _ = engine.focus(field)
   engine
-}
-
-fn press(edit engine: Engine, key: Key) -> Instructions {
-  engine.key(KeyEvent { code: 0, key, stroke: :press, is_shortcut: false })
 }
 
 // Returns the answer to the step's last event.
