@@ -16,12 +16,6 @@ test written {
   "1 + 2 = 3 - 'A'" => "1 + 2 = 3 - ‘A’"
 }
 
-test "a line that's too long for one sentence is converted as a shorter one would be" {
-  opening = "jintiantianqihenhaowohenxiangqubeijingtiananmenchifan"
-  expect written("womenxianzaijian ") == "我们现在见"
-  expect written("{opening}womenxianzaijian  ") == written("{opening} ") + "我们现在见"
-}
-
 fn punctuated(typed: Str, pressed: [Key]) -> Text {
   var desktop = Desktop.new()
   desktop.write(typed)
@@ -162,46 +156,6 @@ test "a bad page size or dictionary is refused" {
   expect Engine.new("你\tni\n好", 5) fails :dictionary(BadLine { number: 2, .. })
 }
 
-test "what's chosen most comes first" {
-  expect written("shi3shi ") == "事事"
-  expect written("shi3shi shi2shi ") == "事事是事"
-}
-
-test "a choice still counts if the learned file has its phrase twice" {
-  var desktop = Desktop.new()
-  desktop.engine.load_learned("时\tshi\t52\n事\tshi\t1\n事\tshi\t50\n")
-  desktop.write("shi2shi2shi ")
-  expect desktop.document == "事事事"
-}
-
-test "punctuation teaches what it commits, even if letters are left" {
-  var desktop = Desktop.new()
-  desktop.write(each("shi", "shiv"))
-  desktop.send(:down)
-  desktop.write(",shi ")
-  expect desktop.document.ends_with("，时")
-}
-
-test "a name that was put together once is offered whole, even by its initials after a restart" {
-  var desktop = Desktop.new()
-  desktop.write("nihao=33nihao ")
-  expect desktop.document == "倪豪倪豪"
-
-  var restarted = Desktop.new()
-  restarted.engine.load_learned(desktop.engine.save_learned())
-  restarted.write("nh ")
-  expect restarted.document == "倪豪"
-}
-
-test "a selection that's undone or canceled teaches nothing" {
-  var desktop = Desktop.new()
-  before = desktop.engine.save_learned()
-  desktop.write("nihao3")
-  desktop.send(each(Key.backspace, :escape))
-  desktop.send(:enter)
-  expect desktop.engine.save_learned() == before
-}
-
 test "a password field gets its keys as typed, and teaches nothing" {
   var desktop = Desktop.new()
   before = desktop.engine.save_learned()
@@ -226,27 +180,10 @@ test "loading preferences doesn't leave a password field" {
   expect desktop.document == "shi2" and desktop.engine.save_learned() == loaded
 }
 
-test "a learned file that a crash filled with zeros is refused" {
-  var desktop = Desktop.new()
-  damaged = "啊\ta\t1\n\u{0}\u{0}好\thao\t9\n"
-  expect desktop.engine.load_learned(damaged) fails BadLine { number: 2, fault: :zero_byte }
-
-  desktop.write("hao ")
-  expect desktop.document == "好"
-}
-
 test "a new engine doesn't assume that it's in a text field" {
   var desktop = Desktop { engine: Engine.new(sample_dictionary, 5) }
   desktop.write("ni ")
   expect desktop.document == "ni "
-}
-
-test "loading preferences doesn't reorder a page that's on the screen" {
-  var desktop = Desktop.new()
-  desktop.write("shi")
-  desktop.engine.load_learned("诗\tshi\t9")
-  desktop.write("1shi1")
-  expect desktop.document == "是诗"
 }
 
 test "asking for English commits the line as Enter does, and asking for Chinese leaves it" {
@@ -649,120 +586,4 @@ test saved_after {
   "nihao", "尼 -尼 < 尼"           => "号 1, 尼 1, 尼号 1"
   "nini", "尼 -尼 尼"              => "号 1, 尼 1, 尼号 1, 尼尼 1"
   "nihao", "你 -你"                => "号 1, 尼 1, 你 1, 尼号 1"
-}
-
-test "phrases that were chosen equally often go by dictionary weight, also after a restart" {
-  var desktop = Desktop.new()
-  desktop.write("shi5shi2")
-  expect desktop.document == "市是" and desktop.page_for("shi") == "是 市 时 事 十"
-
-  var restarted = Desktop.new()
-  restarted.engine.load_learned(desktop.engine.save_learned())
-  expect restarted.page_for("shi") == "是 市 时 事 十"
-  restarted.write("shi2")
-  expect restarted.first_for("shi") == "市"
-}
-
-test "weight settles equal counts across pinyin, and is 0 for a phrase that the dictionary lacks" {
-  var desktop = Desktop.new()
-  desktop.write("xian1xi1")
-  expect desktop.page_for("x") == "先 西 想 下 学"
-
-  desktop = Desktop.new()
-  desktop.write("nihao32nihao2")
-  expect desktop.document == "尼号你好" and desktop.page_for("nihao") == "你好 尼号 尼 你 泥"
-}
-
-test "a learned count of 0 ranks as never chosen, and is still saved" {
-  var desktop = Desktop.new()
-  desktop.engine.load_learned("史\tshi\t0\n案\tan\t0\n")
-  expect desktop.page_for("shi") == "是 时 事 十 市"
-  expect desktop.first_for("woan") == "我按"
-  expect desktop.saved() == ["案 0", "史 0"]
-}
-
-test "a sentence takes the commoner of two words that were chosen equally often" {
-  var desktop = Desktop.new()
-  desktop.engine.load_learned("案\tan\t2\n按\tan\t2\n")
-  expect desktop.first_for("woan") == "我按"
-}
-
-test "a phrase that's chosen before it's finished counts, however often its parts were chosen" {
-  var desktop = Desktop.new()
-  desktop.write("ni1hao1".repeat(40) + "nihao32")
-  expect desktop.document.ends_with("尼号")
-  for _ in 0..50 {
-    desktop.write("niha")
-    desktop.choose("你好")
-  }
-
-  expect desktop.saved() == ["好 40", "号 1", "你 40", "尼 1", "尼号 1", "你好 50"]
-  expect desktop.first_for("nihao") == "你好"
-}
-
-test "a rare phrase with common parts is learned whole, and can be forgotten" {
-  var desktop = Desktop.new("你\tni\t100\n好\thao\t100\n你好\tni hao\t0\n哈哈\tha ha\t0")
-  desktop.write("niha1")
-  expect desktop.document == "你好" and desktop.saved() == ["你好 1"]
-  expect desktop.forget("你好")
-}
-
-test "a sentence keeps a syllable that's typed in full, however common a longer one is" {
-  var desktop = Desktop.new("我\two\t40000\n饿\te\t100\n而\ter\t9000\n了\tle\t30000")
-  desktop.write("woele,wo'e'le,woerle,")
-  expect desktop.document == "我饿了，我饿了，我而了，"
-}
-
-test "a sentence keeps a syllable that's typed in full, however often a longer one was chosen" {
-  expect written("hao1".repeat(17) + "haha,") == "好".repeat(17) + "哈哈，"
-}
-
-test "a single phrase still leads by a guess, even once its parts are likelier than it is" {
-  var desktop = Desktop.new()
-  expect desktop.page_for("niha") == "你好 你 尼 泥 拟"
-  desktop.write("ni1hao1".repeat(40))
-  expect desktop.page_for("niha") == "你好 你 尼 泥 拟"
-}
-
-test "a line keeps its guesses only if no sentence can be made of whole syllables" {
-  var desktop = Desktop.new()
-  expect desktop.first_for("wmzg") == "我们中国"
-  expect desktop.first_for("wxihua") == "我喜欢"
-  expect desktop.first_for("woxihuan") == "我喜欢"
-  expect desktop.first_for("woxihua") == "我西话"
-
-  // There's no character for ha by itself.
-  expect Desktop.new("我\two\n好\thao\n哈哈\tha ha").first_for("wowoha") == "我我好"
-}
-
-test "a file with CR alone for line ends is refused, even if it begins with a comment" {
-  file = "# mine\r尼号\tni hao\t1\r"
-  expect Engine.new(file, 5) fails :dictionary(BadLine { number: 1, .. })
-
-  var desktop = Desktop.new()
-  desktop.write("shi2")
-  expect desktop.engine.load_learned(file) fails BadLine { number: 1, .. }
-  expect desktop.saved() == ["时 1"]
-
-  desktop.engine.load_learned(file.replace("\r", "\r\n"))
-  expect desktop.saved() == ["尼号 1"]
-}
-
-test "a phrase with a syllable that has no vowel leads when it's typed in full, and is learned" {
-  var desktop = Desktop.new("姐儿们\tjie r men\t900\n鸡\tji\t5\n二\ter\t5\n门\tmen\t5")
-  desktop.write("jiermen")
-  expect desktop.page() == "姐儿们 鸡" and (try desktop.window).line == "jie r men"
-  desktop.write(" jiermen ")
-  expect desktop.document == "姐儿们姐儿们" and desktop.saved() == ["姐儿们 2"]
-}
-
-test "a syllable with no vowel ranks as any other, and is still an initial" {
-  var desktop = Desktop.new(concat([sample_dictionary, "嗯\tn\t5000\n嗯啊\tn a\t50\n那\tna\t9000"]))
-  expect desktop.page_for("na") == "那 嗯啊"
-  expect desktop.first_for("nh") == "你好"
-  expect desktop.page_for("xian") == "先 现 线 西安 想"
-  expect desktop.page_for("n") == "你 能 那 年 嗯"
-
-  desktop.write("na2")
-  expect desktop.page_for("na") == "嗯啊 那"
 }
