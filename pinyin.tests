@@ -1,5 +1,23 @@
+// Setting up an engine, typing a line and choosing from it. The other subjects have a file each in
+// tests/.
+
 import ./core/samples { sample_dictionary }
 import ./tests/desktop { Desktop, written }
+
+// ---- Setting up ----
+
+test "a bad page size or dictionary is refused" {
+  expect Engine.new(sample_dictionary, each(-1, 0, 10)) fails :page_size
+  expect Engine.new("你\tni\n好", 5) fails :dictionary(BadLine { number: 2, .. })
+}
+
+test "a new engine doesn't assume that it's in a text field" {
+  var desktop = Desktop { engine: Engine.new(sample_dictionary, 5) }
+  desktop.write("ni ")
+  expect desktop.document == "ni "
+}
+
+// ---- Typing and editing ----
 
 test written {
   "nihao"           => ""
@@ -45,6 +63,44 @@ test after_keys {
   [:down, :down, :up]                => "shi 3 时"
   [:page_down, :page_down, :page_up] => "shi 3 使"
 }
+
+test "an apostrophe that's put in later breaks a syllable, even one that was learned" {
+  var desktop = Desktop.new()
+  desktop.write("xian1xian")
+  for _ in 0..2 { desktop.send(:left) }
+  desktop.write("'")
+  expect (try desktop.window).candidates == ["西安", "西", "洗", "喜"]
+
+  desktop.send(:backspace)
+  expect (try desktop.window).candidates[0] == "先"
+}
+
+// ---- Choosing ----
+
+test "a click chooses as a digit does" {
+  var desktop = Desktop.new()
+  desktop.write("fangan")
+  for number in [Int.min_value(), 0, 6, 2, 1] { desktop.follow(desktop.engine.click(number)) }
+  expect desktop.document == "反感" and desktop.window is none
+}
+
+test "pages are as long as the daemon asked, and the last one says so" {
+  page_size = each(1..=9)
+  var desktop = Desktop { engine: Engine.new(sample_dictionary, page_size) }
+  desktop.focus(:text)
+  desktop.write("shi'")
+
+  all = "是 时 事 十 市 使 式 试 石 师 诗 史".words().list()
+  pages = all.chunks(page_size).list()
+  for index, page in pages {
+    view = try desktop.window
+    expect view.candidates.join(" ") == page.join(" ")
+    expect view.has_previous_page == (index > 0) and view.has_next_page == (index < pages.size - 1)
+    desktop.send(:page_down)
+  }
+}
+
+// ---- Who gets each key ----
 
 test "shortcuts and unknown keys pass through, and leave the line alone" {
   var desktop = Desktop.new()
@@ -99,44 +155,7 @@ test "a key that changes sides as it repeats isn't left stuck down" {
   expect desktop.send(:backspace, :release)
 }
 
-test "an apostrophe that's put in later breaks a syllable, even one that was learned" {
-  var desktop = Desktop.new()
-  desktop.write("xian1xian")
-  for _ in 0..2 { desktop.send(:left) }
-  desktop.write("'")
-  expect (try desktop.window).candidates == ["西安", "西", "洗", "喜"]
-
-  desktop.send(:backspace)
-  expect (try desktop.window).candidates[0] == "先"
-}
-
-test "a click chooses as a digit does" {
-  var desktop = Desktop.new()
-  desktop.write("fangan")
-  for number in [Int.min_value(), 0, 6, 2, 1] { desktop.follow(desktop.engine.click(number)) }
-  expect desktop.document == "反感" and desktop.window is none
-}
-
-test "pages are as long as the daemon asked, and the last one says so" {
-  page_size = each(1..=9)
-  var desktop = Desktop { engine: Engine.new(sample_dictionary, page_size) }
-  desktop.focus(:text)
-  desktop.write("shi'")
-
-  all = "是 时 事 十 市 使 式 试 石 师 诗 史".words().list()
-  pages = all.chunks(page_size).list()
-  for index, page in pages {
-    view = try desktop.window
-    expect view.candidates.join(" ") == page.join(" ")
-    expect view.has_previous_page == (index > 0) and view.has_next_page == (index < pages.size - 1)
-    desktop.send(:page_down)
-  }
-}
-
-test "a bad page size or dictionary is refused" {
-  expect Engine.new(sample_dictionary, each(-1, 0, 10)) fails :page_size
-  expect Engine.new("你\tni\n好", 5) fails :dictionary(BadLine { number: 2, .. })
-}
+// ---- Password fields ----
 
 test "a password field gets its keys as typed, and teaches nothing" {
   var desktop = Desktop.new()
@@ -151,21 +170,6 @@ test "a password field gets its keys as typed, and teaches nothing" {
 
   desktop.focus(:text)
   expect desktop.window is none and desktop.engine.save_learned() == before
-}
-
-test "loading preferences doesn't leave a password field" {
-  var desktop = Desktop.new()
-  desktop.focus(:password)
-  desktop.engine.load_learned("诗\tshi\t9")
-  loaded = desktop.engine.save_learned()
-  desktop.write("shi2")
-  expect desktop.document == "shi2" and desktop.engine.save_learned() == loaded
-}
-
-test "a new engine doesn't assume that it's in a text field" {
-  var desktop = Desktop { engine: Engine.new(sample_dictionary, 5) }
-  desktop.write("ni ")
-  expect desktop.document == "ni "
 }
 
 test "a password field has no marks and no taps" {
@@ -183,4 +187,13 @@ test "a password field has no marks and no taps" {
   desktop.focus(:text)
   desktop.shift(:release)
   expect desktop.indicator is :chinese
+}
+
+test "loading preferences doesn't leave a password field" {
+  var desktop = Desktop.new()
+  desktop.focus(:password)
+  desktop.engine.load_learned("诗\tshi\t9")
+  loaded = desktop.engine.save_learned()
+  desktop.write("shi2")
+  expect desktop.document == "shi2" and desktop.engine.save_learned() == loaded
 }
