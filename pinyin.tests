@@ -155,6 +155,14 @@ test "a key that changes sides as it repeats isn't left stuck down" {
   expect desktop.send(:backspace, :release)
 }
 
+test "a held Enter commits the line once, and then goes to the application" {
+  var desktop = Desktop.new()
+  desktop.write("ni")
+  expect not desktop.send(:enter) and desktop.document == "ni"
+  expect desktop.send(:enter, :repeat) and desktop.send(:enter, :release)
+  expect desktop.document == "ni"
+}
+
 // ---- Password fields ----
 
 test "a password field gets its keys as typed, and teaches nothing" {

@@ -55,6 +55,18 @@ test "choosing a forgotten phrase teaches it afresh" {
   expect desktop.document == "时时时时" and desktop.saved() == ["时 1"]
 }
 
+test "a forgotten name leads as a sentence until its parts are forgotten too" {
+  var desktop = Desktop.new()
+  desktop.write("an'gan42")
+  expect desktop.document == "案感"
+  expect desktop.forget("案感")
+  expect desktop.first_for("an'gan") == "案感"
+
+  expect desktop.forget("案") and desktop.forget("感")
+  expect desktop.first_for("an'gan") == "按干"
+  expect desktop.saved().is_empty()
+}
+
 // ---- What is left alone ----
 
 test "forgetting works in English and a password field, and keeps the mode and a quote's turn" {

@@ -46,6 +46,24 @@ test "a sentence takes the commoner of two words that were chosen equally often"
   expect desktop.first_for("woan") == "我按"
 }
 
+test "a phrase that the dictionary has twice is learned with its larger weight" {
+  var desktop = Desktop.new("市\tshi\t900\n是\tshi\t500\n市\tshi\t100")
+  desktop.write("shi1shi2")
+  expect desktop.document == "市是" and desktop.page_for("shi") == "市 是"
+
+  desktop.engine.load_learned(desktop.engine.save_learned())
+  expect desktop.page_for("shi") == "市 是"
+}
+
+test "a phrase that's loaded with a count of 0 moves up once it's chosen, and can be forgotten" {
+  var desktop = Desktop.new()
+  desktop.engine.load_learned("史\tshi\t0\n诗\tshi\t0")
+  desktop.write("shi==2")
+  expect desktop.document == "史" and desktop.page_for("shi") == "史 是 时 事 十"
+  expect desktop.forget("诗")
+  expect desktop.saved() == ["史 1"]
+}
+
 // ---- Sentences and guesses ----
 
 test "a line that's too long for one sentence is converted as a shorter one would be" {
@@ -82,6 +100,16 @@ test "a line keeps its guesses only if no sentence can be made of whole syllable
   expect Desktop.new("我\two\n好\thao\n哈哈\tha ha").first_for("wowoha") == "我我好"
 }
 
+test "a line's guesses go once the letters that are left are whole syllables" {
+  var desktop = Desktop.new("我\two\t40000\n饿\te\t100\n而\ter\t9000\n了\tle\t30000")
+  desktop.write("wele")
+  expect desktop.page() == "我而了 我"
+  desktop.write("2")
+  expect desktop.page() == "饿了 饿 而"
+  desktop.write(" ")
+  expect desktop.document == "我饿了"
+}
+
 // ---- Exact phrases ----
 
 test "a phrase with a syllable that has no vowel leads when it's typed in full, and is learned" {
@@ -101,4 +129,24 @@ test "a syllable with no vowel ranks as any other, and is still an initial" {
 
   desktop.write("na2")
   expect desktop.page_for("na") == "嗯啊 那"
+}
+
+test "inside a longer line, a phrase with no vowel is found once its letters are all that's left" {
+  var desktop = Desktop.new("姐儿们\tjie r men\t900\n鸡\tji\t5\n二\ter\t5\n门\tmen\t5")
+  desktop.write("menjiermen")
+  expect desktop.page() == "门鸡二门 门"
+  desktop.write("2")
+  expect desktop.page() == "姐儿们 鸡"
+  desktop.write(" ")
+  expect desktop.document == "门姐儿们" and desktop.saved() == ["姐儿们 1", "门 1", "门姐儿们 1"]
+  expect desktop.first_for("menjiermen") == "门姐儿们"
+}
+
+test "a learned phrase leads when it's typed in full, though the dictionary lacks its syllables" {
+  var desktop = Desktop.new()
+  desktop.engine.load_learned("赵云\tzhao yun\t1")
+  expect desktop.first_for("zhaoyun") == "赵云"
+  expect desktop.first_for("zhao'yun") == "赵云"
+  desktop.write("zhaoyun ")
+  expect desktop.document == "赵云" and desktop.saved() == ["赵云 2"]
 }
