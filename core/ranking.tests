@@ -1,5 +1,6 @@
 import ./samples { ascii, sample_dictionary }
 import ./vocabulary { Vocabulary }
+import ./words { Character, Syllable, Word, line_of, pinyin_of, syllables_of, text_of }
 
 fn ranked(typed: Str, learned: Str = "", dictionary: [u8] = sample_dictionary) -> List<Candidate> {
   var known = Vocabulary.new(dictionary)
@@ -70,10 +71,7 @@ test "a guessed phrase comes first if it reaches further than a sentence may" {
   expect ranked("wo".repeat(32) + "ha", "", dictionary)[0].text == "长"
 }
 
-// With these, most runs of letters can be split in several ways.
-type Syllable = a | an | n | na | nan | ng | xi | xia | xian
 type Typed = whole(Syllable) | initial(Syllable) | apostrophe
-type Word = List<Syllable> where 1 <= it.size <= 3
 
 fn Typed.letters(self) -> Str {
   match self {
@@ -83,14 +81,7 @@ fn Typed.letters(self) -> Str {
   }
 }
 
-// A word's text is its own syllables, so that a test can see how a candidate read the letters.
-fn text_of(word: Word) -> Text { word.map(syllable => "{syllable.name}.").join("") }
-
-fn entry(word: Word, weight: Int) -> Text {
-  "{text_of(word)}\t{text_of(word).replace(".", " ")}\t{weight}\n"
-}
-
-fn dictionary_of(words: [Word]) -> Text { words.map(word => entry(word, 0)).join("") }
+fn dictionary_of(words: [Word]) -> Text { words.map(word => line_of(word, 0)).join("") }
 
 test "a candidate's syllables match the letters, and none spans an apostrophe" (
   words: List<Word>,
@@ -98,7 +89,7 @@ test "a candidate's syllables match the letters, and none spans an apostrophe" (
 ) {
   typed = keys.map(key => key.letters()).join("")
   for candidate in ranked(typed, "", dictionary_of(words)) {
-    syllables = candidate.text.trim_suffix(".").split('.').list()
+    syllables = syllables_of(candidate.text)
     expect syllables.size == candidate.ends.size
 
     var start = 0
@@ -114,7 +105,7 @@ test "a candidate's syllables match the letters, and none spans an apostrophe" (
 
 test "each phrase is offered when it's typed in full" (words: List<Word>, has_apostrophes: Bool) {
   for word in words {
-    typed = word.map(syllable => syllable.name).join(if has_apostrophes { "'" } else { "" })
+    typed = pinyin_of(word, if has_apostrophes { "'" } else { "" })
     candidates = ranked(typed, "", dictionary_of(words))
     expect candidates.count(candidate => candidate.text == text_of(word)) == 1
     expect candidates.any(
@@ -144,15 +135,15 @@ test "a sentence's words don't depend on how far along the line they are" (
   ending: Ending,
 ) {
   // Single syllables are common, so a longer word is often the worse reading.
-  var dictionary = "de.\tde\n"
-  for syllable in Syllable.all { dictionary.add(entry([syllable], 1000)) }
-  for (word, weight) in words { dictionary.add(entry(word, weight)) }
+  var dictionary = "de1\tde\n"
+  for syllable in Syllable.all { dictionary.add(line_of([Character { syllable }], 1000)) }
+  for (word, weight) in words { dictionary.add(line_of(word, weight)) }
 
   letters = ending.map(syllable => syllable.name).join("")
-  early = ranked("de" + letters, "", dictionary)[0].text.replace("de.", "")
+  early = ranked("de" + letters, "", dictionary)[0].text.replace("de1", "")
   for count in 24..32 {
     late = ranked("de".repeat(count) + letters, "", dictionary)[0]
-    expect early.starts_with(late.text.replace("de.", ""))
+    expect early.starts_with(late.text.replace("de1", ""))
     expect late.covered >= min(64, 2 * count + letters.size)
   }
 }

@@ -2,15 +2,14 @@
 
 import pinyin { Engine, Instructions, Key, KeyEvent }
 import ../core/phrases { parse }
+import ../core/words { Character, Syllable, line_of, pinyin_of, syllables_of, text_of }
 import ./desktop { press }
 
-// Some of these begin with others, and most runs of them can be split in several ways.
-type Syllable = a | an | na | nan | n
+// These tests keep to five syllables, so that phrases are often spelled alike.
+const close_syllables: List<Syllable> = [:a, :an, :na, :nan, :n]
 
-// Each syllable has two characters, so that there's a choice to make.
-data Character { syllable: Syllable, is_second: Bool }
-
-type Word = List<Character> where 1 <= it.size <= 3
+type CloseCharacter = Character where close_syllables.has(it.syllable)
+type CloseWord = List<CloseCharacter> where 1 <= it.size <= 3
 
 // There are few of these, so that they often tie.
 table Amount | number: Int {
@@ -21,26 +20,22 @@ table Amount | number: Int {
 }
 
 // A phrase with its line in the dictionary, the learned file, both or neither.
-data Entry { word: Word, weight: Amount?, count: Amount? }
+data Entry { word: CloseWord, weight: Amount?, count: Amount? }
 
-// A text is its own pinyin, as in "na1an2", so that a test can see how the letters were read.
-fn text_of(word: [Character]) -> Text {
-  word.map(c => "{c.syllable.name}{if c.is_second { 2 } else { 1 }}").join("")
-}
+fn letters_of(text: Str) -> Text { syllables_of(text).join("") }
 
-fn letters_of(text: Str) -> Text { text.replace("1", "").replace("2", "") }
-
-fn line_of(word: Word, amount: Amount?) -> Text {
-  number = amount?.number else return ""
-  "{text_of(word)}\t{word.map(c => c.syllable.name).join(" ")}\t{number}\n"
+fn file_of(entries: [Entry], amount_of: fn(Entry) -> Amount?) -> Text {
+  entries
+    .filter_map(entry => amount_of(entry).map(amount => line_of(entry.word, amount.number)))
+    .join("")
 }
 
 // Whatever the entries are, the dictionary has each syllable, and "de" to begin a sentence with.
 fn engine_with(entries: [Entry]) -> Engine {
-  dictionary = "de1\tde\nall\t{Syllable.all.map(syllable => syllable.name).join(" de ")}\n"
-    + entries.map(entry => line_of(entry.word, entry.weight)).join("")
+  dictionary = "de1\tde\nall\t{close_syllables.map(syllable => syllable.name).join(" de ")}\n"
+    + file_of(entries, entry => entry.weight)
   var engine = Engine.new(dictionary, 9)
-  engine.load_learned(entries.map(entry => line_of(entry.word, entry.count)).join(""))
+  engine.load_learned(file_of(entries, entry => entry.count))
   _ = engine.focus(:text)
   engine
 }
@@ -79,7 +74,7 @@ test "exact phrases are all offered, by how often they were chosen and then by w
 ) {
   engine = engine_with(entries)
   for entry in entries {
-    letters = letters_of(text_of(entry.word))
+    letters = pinyin_of(entry.word)
     exact = offered(engine, letters)
       .filter(text => letters_of(text) == letters and is_known(entries, text))
     expect exact.has(text_of(entry.word)) == is_known(entries, text_of(entry.word))
@@ -100,23 +95,23 @@ test "a sentence takes the commoner of two homophones with the same count" (coun
 
 test "a count of 0 for each of the dictionary's phrases changes nothing that's offered" (
   entries: List<Entry>,
-  line: List<Word>,
+  line: List<CloseWord>,
 ) {
   zeros = entries
     .filter(entry => entry.weight is not none)
     .map(entry => Entry { word: entry.word, weight: none, count: :zero })
     .reversed()
-  letters = line.first_items(3).map(word => letters_of(text_of(word))).join("")
+  letters = line.first_items(3).map(word => pinyin_of(word)).join("")
   expect offered(engine_with(entries + zeros), letters) == offered(engine_with(entries), letters)
 }
 
 test "choices rank the same before and after a restart" (
   entries: List<Entry>,
-  picks: List<(Word, u8)>,
+  picks: List<(CloseWord, u8)>,
 ) {
   var engine = engine_with(entries)
   for (word, pick) in picks {
-    for c in letters_of(text_of(word)).bytes { _ = press(edit engine, :character(c)) }
+    for c in pinyin_of(word).bytes { _ = press(edit engine, :character(c)) }
     for _ in 0..word.size { _ = engine.click(pick % 3 + 1) }
     _ = press(edit engine, :enter)
   }
@@ -141,7 +136,7 @@ test "choosing a phrase's text counts once for it, and for nothing else" (
   parts = entry.word.map(c => Entry { word: [c], weight: :many, count: none })
   entries = [entry] + parts + others
   engine = engine_with(entries)
-  in_full = letters_of(text_of(entry.word))
+  in_full = pinyin_of(entry.word)
   for size in 1..=in_full.size {
     for at, text in offered(engine, in_full[..size]).first_items(9) {
       if not is_known(entries, text) { continue }
@@ -156,7 +151,7 @@ test "choosing a phrase's text counts once for it, and for nothing else" (
 }
 
 // Inside a longer line, n is an initial.
-type WholeWord = Word where it.all(c => c.syllable is not :n)
+type WholeWord = CloseWord where it.all(c => c.syllable is not :n)
 type Row = List<WholeWord> where 2 <= it.size <= 4
 
 test "a line of the dictionary's words is never led by a sentence that changes a syllable" (
@@ -165,7 +160,7 @@ test "a line of the dictionary's words is never led by a sentence that changes a
   has_apostrophes: Bool,
 ) {
   // The row's words are as rare as can be, and every syllable has a character to guess at.
-  rivals = Syllable.all.map(syllable => Entry {
+  rivals = close_syllables.map(syllable => Entry {
     word: [Character { syllable, is_second: true }],
     weight: each(Amount.zero, :many),
     count: none,
