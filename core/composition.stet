@@ -1,8 +1,9 @@
 // A line with its candidates: what the user can do to them, and how they look.
 
+import ./candidates { Candidate }
 import ./line { Edit, Line, forms, have_chosen }
 import ./menu { Menu, Move, PageSize }
-import ./ranking { Candidate }
+import ./ranking
 import ./syllables { Splits }
 import ./vocabulary { Vocabulary }
 
@@ -71,7 +72,7 @@ pub fn Composition.new(
   proved require line.is_spelled_as_typed()
 
   splits = vocabulary.syllabary.split(line.open)
-  candidates = ranking.rank(splits, vocabulary.dictionary, vocabulary.learned)
+  candidates = ranking.rank(splits, vocabulary)
   Composition { line, splits, menu: Menu.new(candidates, page_size) }
 }
 
@@ -153,7 +154,7 @@ pub fn Composition.run(edit self, command: Command, vocabulary: Vocabulary) -> L
 pub fn Composition.forget(edit self, text: [u8], vocabulary: Vocabulary) {
   @line.forget(text)
   @splits = vocabulary.syllabary.split(@line.open)
-  @menu.refill(ranking.rank(@splits, vocabulary.dictionary, vocabulary.learned))
+  @menu.refill(ranking.rank(@splits, vocabulary))
 }
 
 spec fn Composition.chosen_by(self, command: Command) -> [u8]? {

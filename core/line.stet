@@ -1,7 +1,7 @@
 // The line that's being composed: the candidates selected so far, and then the open letters.
 
+import ./candidates { Candidate }
 import ./phrases { Phrase }
-import ./ranking { Candidate }
 import ./spelling { stands_for }
 
 // A candidate that was chosen for the start of the open letters.

@@ -1,6 +1,6 @@
 // The candidates, shown a page at a time and numbered from 1 on each page.
 
-import ./ranking { Candidate }
+import ./candidates { Candidate }
 
 // The digit keys 1 to 9 choose from a page.
 pub type PageSize = Int where 1 <= it <= 9

@@ -2,36 +2,23 @@
 
 part proofs/ranking
 
-import ./lexicon { Branch, Lexicon }
+import ./candidates { Candidate }
+import ./lexicon { Branch }
 import ./phrases { Phrase, Weight, respelled_completion }
 import ./spelling { add_word, spells, stands_for }
 import ./syllables { Piece, Splits, is_unbroken, literal_pieces, skip_apostrophes }
-
-pub data Candidate {
-  text: Text,
-  // The phrases that it's made of.
-  words: List<Phrase>,
-  // Where each of its syllables ends in what was typed.
-  ends: List<Size>,
-  // How much of what was typed it stands for, with any apostrophes after its last syllable.
-  covered: Size,
-}
-
-// Whether it's spelled by exactly what was typed from `start` up to `covered`.
-pub spec fn Candidate.reads(self, typed: [Ascii], start: Int) -> Bool {
-  0 <= start < @covered <= typed.size and stands_for(@text, @words, typed[start..@covered])
-}
+import ./vocabulary { Vocabulary }
 
 // Returns the candidates for the start of what was typed, best first.
-pub fn rank(splits: Splits, dictionary: Lexicon, learned: Lexicon) -> List<Candidate> {
+pub fn rank(splits: Splits, vocabulary: Vocabulary) -> List<Candidate> {
   // **Apostrophe.**
   claim every candidate in result { candidate.reads(splits.typed, 0) }
 
   first = skip_apostrophes(splits.typed, 0)
-  split = readings_at(splits, first, dictionary, learned)
+  split = readings_at(splits, first, vocabulary)
 
   // The best splits can miss a phrase that's typed in full, as ji'er'men does jie'r'men.
-  in_full = readings_at(splits, first, dictionary, learned, is_literal: true)
+  in_full = readings_at(splits, first, vocabulary, is_literal: true)
     .filter(reading => reading.next == splits.typed.size)
   readings =
     split + in_full.filter(reading => not split.any(known => known.place() == reading.place()))
@@ -45,7 +32,7 @@ pub fn rank(splits: Splits, dictionary: Lexicon, learned: Lexicon) -> List<Candi
   offers.sort_by(offer => offer.order())
 
   var candidates = List<Candidate>(), listed = Set<Text>()
-  if choose_sentence(splits, offers, dictionary, learned) is some(sentence)
+  if choose_sentence(splits, offers, vocabulary) is some(sentence)
       and sentence.words.size > 1
       and not readings.any(reading => reading.outranks(sentence)) {
     listed.add(sentence.text)
@@ -121,8 +108,7 @@ fn as_phrase(sentence: Candidate, offers: [Offer]) -> Candidate? {
 fn readings_at(
   splits: Splits,
   start: Size,
-  dictionary: Lexicon,
-  learned: Lexicon,
+  vocabulary: Vocabulary,
   is_literal: Bool = false,
 ) -> List<Reading> {
   require start <= splits.typed.size
@@ -131,8 +117,8 @@ fn readings_at(
 
   // The dictionary's are found first, so that a learned count of 0 never wins a tie with them.
   var pending: List<Reading> = [
-    Reading { branch: learned.root(), is_learned: true, next: start },
-    Reading { branch: dictionary.root(), is_learned: false, next: start },
+    Reading { branch: vocabulary.learned.root(), is_learned: true, next: start },
+    Reading { branch: vocabulary.dictionary.root(), is_learned: false, next: start },
   ]
 
   // Two splits can reach the same branch at the same letter. Following both could take
@@ -223,17 +209,12 @@ data Sentence { candidate: Candidate, has_guess: Bool }
 
 // Returns the likeliest sentence, which may be a single word. But if whole syllables were typed and
 // can make a sentence as they are, only a single phrase may change one of them.
-fn choose_sentence(
-  splits: Splits,
-  offers: [Offer],
-  dictionary: Lexicon,
-  learned: Lexicon,
-) -> Candidate? {
-  likeliest = try best_sentence(splits, dictionary, learned, may_guess: true)
+fn choose_sentence(splits: Splits, offers: [Offer], vocabulary: Vocabulary) -> Candidate? {
+  likeliest = try best_sentence(splits, vocabulary, may_guess: true)
   if likeliest.has_guess
       and splits.is_whole
       and as_phrase(likeliest.candidate, offers) is none
-      and best_sentence(splits, dictionary, learned, may_guess: false) is some(exact) {
+      and best_sentence(splits, vocabulary, may_guess: false) is some(exact) {
     return exact.candidate
   }
 
@@ -242,12 +223,7 @@ fn choose_sentence(
 
 // Returns the likeliest row of words among those that reach furthest. If it may not guess, that has
 // to get through all the letters that are searched.
-fn best_sentence(
-  splits: Splits,
-  dictionary: Lexicon,
-  learned: Lexicon,
-  may_guess: Bool,
-) -> Sentence? {
+fn best_sentence(splits: Splits, vocabulary: Vocabulary, may_guess: Bool) -> Sentence? {
   claim if result is some(sentence) {
     sentence.candidate.reads(splits.typed, skip_apostrophes(splits.typed, 0))
   }
@@ -261,7 +237,7 @@ fn best_sentence(
 
     so_far = if start == first { 0.0 } else { best.get(start)?.log_likelihood else continue }
     follows_a_guess = best.get(start)?.has_guess else false
-    for reading in readings_at(splits, start, dictionary, learned) {
+    for reading in readings_at(splits, start, vocabulary) {
       invariant leads_back(best, splits.typed, first, splits.typed.size)
       invariant start == first or best.has(start)
 
@@ -270,7 +246,7 @@ fn best_sentence(
         else panic("a reading that was found spells a phrase")
 
       offer = Offer { reading, phrase }
-      log_likelihood = so_far + whole_log(offer.likelihood(dictionary, learned))
+      log_likelihood = so_far + whole_log(offer.likelihood(vocabulary))
       if best.get(reading.next) is some(rival) and rival.log_likelihood >= log_likelihood {
         continue
       }
@@ -320,7 +296,8 @@ fn best_sentence(
 fn whole_log(likelihood: F64) -> F64 { (likelihood.ln() * 1e6).round() }
 
 // Each phrase counts for 1 more than its weight, so that one with no weight has a chance.
-fn Offer.likelihood(self, dictionary: Lexicon, learned: Lexicon) -> F64 {
+fn Offer.likelihood(self, vocabulary: Vocabulary) -> F64 {
+  (dictionary, learned) = (vocabulary.dictionary, vocabulary.learned)
   (weight, total) = if @times_chosen() > 0 {
     (@times_chosen(), learned.total_weight + F64(learned.weighted_count) + unseen_choices)
   } else {

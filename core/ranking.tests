@@ -1,11 +1,10 @@
 import ./samples { ascii, sample_dictionary }
-import ./vocabulary { Vocabulary }
 import ./words { Character, Syllable, Word, line_of, pinyin_of, syllables_of, text_of }
 
 fn ranked(typed: Str, learned: Str = "", dictionary: [u8] = sample_dictionary) -> List<Candidate> {
   var known = Vocabulary.new(dictionary)
   known.load_learned(learned)
-  rank(known.syllabary.split(ascii(typed)), known.dictionary, known.learned)
+  rank(known.syllabary.split(ascii(typed)), known)
 }
 
 fn first_four(typed: Str, learned: Str) -> Text {
