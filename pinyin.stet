@@ -447,6 +447,7 @@ export fn Engine.forget(edit self, text: [u8]) -> Forgetting {
   claim @vocabulary.learned.phrases
     == (old @vocabulary.learned.phrases).filter(phrase => phrase.text.bytes != text)
   claim identical(@vocabulary.dictionary, old @vocabulary.dictionary)
+    and identical(@vocabulary.weights, old @vocabulary.weights)
     and identical(@vocabulary.syllabary, old @vocabulary.syllabary)
 
   // **What I see.** The daemon is given the page that the next choice is made from.

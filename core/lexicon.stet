@@ -1,25 +1,18 @@
 // Finds phrases by their spelling, one syllable at a time.
 
-import ./phrases { Phrase, Weight, is_syllable_from, is_terminated }
+import ./phrases { Phrase, is_syllable_from }
 
 // The phrases are sorted by spelling, so the list serves as a trie and needs no index beside it.
 // Phrases that are spelled alike stay in the order in which they came.
-pub type Lexicon {
-  pub readonly phrases: List<Phrase>,
-  pub readonly total_weight: F64,
-  pub readonly weighted_count: Size,
-}
+pub type Lexicon { pub readonly phrases: List<Phrase> }
   claim is_in_order(@phrases)
-  claim @weighted_count == @phrases.count(phrase => phrase.weight > 0)
 
 spec fn is_in_order(list: [Phrase]) -> Bool { list.sorted((a, b) => a.spelling < b.spelling) }
 
 pub fn Lexicon.new(take unsorted: List<Phrase>) -> Lexicon {
   var sorted = unsorted
   sorted.sort_by(phrase => phrase.spelling[..])
-  total_weight = sorted.sum(phrase => F64(phrase.weight))
-  weighted_count = sorted.count(phrase => phrase.weight > 0)
-  Lexicon { phrases: sorted, total_weight, weighted_count }
+  Lexicon { phrases: sorted }
 }
 
 pub spec fn Lexicon.has(self, text: [u8]) -> Bool {
@@ -33,49 +26,32 @@ pub fn Lexicon.spelled(self, spelling: Str) -> [Phrase] {
   rest[..leading_count(rest, phrase => phrase.spelling == spelling)]
 }
 
-// Returns the largest weight that a phrase has here, or 0 if it's missing.
-pub fn Lexicon.weight_of(self, text: Str, spelling: Str) -> Weight {
-  var largest: Weight = 0
-  for phrase in @spelled(spelling) {
-    if phrase.text == text { largest = max(largest, phrase.weight) }
-  }
-
-  largest
-}
-
-// Adds 1 to a phrase's weight, or adds the phrase if it's new.
-pub fn Lexicon.count_use(edit self, text: Str, spelling: Str, dictionary_weight: Weight) {
-  require is_terminated(spelling)
+// Counts one choice of a phrase, which is added if it's new. Returns whether that was its first.
+pub fn Lexicon.count_choice(edit self, take phrase: Phrase) -> Bool {
   claim every other: List<u8> {
-    if @has(other) { (old self).has(other) or other == text.bytes }
+    if @has(other) { (old self).has(other) or other == (old phrase).text.bytes }
   }
 
-  var at = @phrases.partition_point(phrase => phrase.spelling < spelling)
-  @total_weight += 1.0
-  while at < @phrases.size and @phrases[at].spelling == spelling {
-    if @phrases[at].text == text {
-      if @phrases[at].weight == 0 { @weighted_count += 1 }
-
-      // A file may give the largest weight there is. That phrase just stays on top.
-      @phrases[at].weight = @phrases[at].weight.saturating_add(1)
-      return
+  var at = @phrases.partition_point(known => known.spelling < phrase.spelling)
+  while at < @phrases.size and @phrases[at].spelling == phrase.spelling {
+    if @phrases[at].text == phrase.text {
+      // A file may give the largest count there is. That phrase just stays on top.
+      @phrases[at].times_chosen = @phrases[at].times_chosen.saturating_add(1)
+      return @phrases[at].times_chosen == 1
     }
 
     at += 1
   }
 
-  @phrases.insert(at, Phrase { text, spelling, weight: 1, dictionary_weight })
-  @weighted_count += 1
+  phrase.times_chosen = 1
+  @phrases.insert(at, phrase)
+  true
 }
 
 // Removes the phrases with this text, however they're spelled. Returns whether there were any.
 pub fn Lexicon.remove(edit self, text: [u8]) -> Bool {
   if not @phrases.any(phrase => phrase.text.bytes == text) { return false }
   @phrases.retain(phrase => phrase.text.bytes != text)
-
-  // Subtracting wouldn't do, since a huge weight rounds the small ones out of the total.
-  @total_weight = @phrases.sum(phrase => F64(phrase.weight))
-  @weighted_count = @phrases.count(phrase => phrase.weight > 0)
   true
 }
 

@@ -5,7 +5,7 @@ data Sample { name: Name, first: Syllable, second: Syllable? }
 
 fn Sample.phrase(self) -> Phrase {
   ending = @second.map(syllable => "{syllable.name} ") else ""
-  Phrase { text: @name.name, spelling: "{@first.name} {ending}", weight: 1 }
+  Phrase { text: @name.name, spelling: "{@first.name} {ending}" }
 }
 
 test "a child has the phrases that a plain search finds" (samples: List<Sample>, next: Syllable) {
@@ -29,26 +29,18 @@ test "there's one child for each syllable that the letters begin" (samples: List
 test "each use is counted once, and the order is kept" (samples: List<Sample>) {
   used = samples.map(sample => sample.phrase())
   var lexicon = Lexicon.new([])
-  for phrase in used { lexicon.count_use(phrase.text, phrase.spelling, 0) }
+  for phrase in used { _ = lexicon.count_choice(phrase) }
 
   expect lexicon.phrases.map(phrase => phrase.spelling).is_sorted()
-  expect lexicon.phrases.sum(phrase => phrase.weight) == used.size
-  expect lexicon.total_weight == F64(used.size)
+  expect lexicon.phrases.sum(phrase => phrase.times_chosen) == used.size
   for kept in lexicon.phrases {
-    expect kept.weight == used.count(phrase => phrase == Phrase { ..kept, weight: 1 })
+    expect kept.times_chosen == used.count(phrase => phrase == Phrase { ..kept, times_chosen: 0 })
   }
 }
 
-test "the largest weight doesn't overflow" {
-  var lexicon = Lexicon.new([Phrase { text: "西", spelling: "xi ", weight: Int.max_value() }])
-  lexicon.count_use("西", "xi ", 0)
-  expect lexicon.phrases[0].weight == Int.max_value()
-}
-
-test "removing a phrase leaves the others' total, whatever its weight was" {
-  kept = Phrase { text: "洗", spelling: "xi ", weight: 3 }
-  weight = each(0, 1, Int.max_value())
-  var lexicon = Lexicon.new([Phrase { text: "西", spelling: "xi ", weight }, kept])
-  expect lexicon.remove("西")
-  expect lexicon.phrases == [kept] and lexicon.total_weight == 3.0
+test "the largest count doesn't overflow" {
+  phrase = Phrase { text: "西", spelling: "xi " }
+  var lexicon = Lexicon.new([Phrase { ..phrase, times_chosen: Int.max_value() }])
+  expect not lexicon.count_choice(phrase)
+  expect lexicon.phrases[0].times_chosen == Int.max_value()
 }

@@ -1,17 +1,28 @@
 // Reads and writes lists of phrases. The dictionary and the learned phrases share this format.
 
 pub type Weight = Int where it >= 0
+pub type Count = Int where it >= 0
 
 pub data Phrase {
   text: Text,
   // Each syllable has a space after it, as in "ni hao ". So spellings can be joined as they are,
   // and those that begin with the same syllables sort together.
   spelling: Text,
-  // How common the phrase is or, if it was learned, how often it was chosen.
-  weight: Weight,
-  // If it was learned, its weight in the dictionary, or 0 if that lacks it. This isn't saved.
-  dictionary_weight: Weight = 0,
+  // How common the dictionary says it is, or 0 if the dictionary lacks it.
+  weight: Weight = 0,
+  // How often the user has chosen it. Only a learned phrase has more than 0.
+  times_chosen: Count = 0,
 } where is_terminated(spelling)
+
+// What settles which of two phrases is preferred, if they fit the letters equally well. The fields
+// are compared in order, and the greater wins.
+pub data Standing { times_chosen: Count, weight: Weight }
+
+Standing is Ordered
+
+pub fn Phrase.standing(self) -> Standing {
+  Standing { times_chosen: @times_chosen, weight: @weight }
+}
 
 // Whether a spelling's last syllable has its space.
 pub fn is_terminated(spelling: Str) -> Bool {
@@ -27,6 +38,9 @@ pub spec fn is_syllable_from(letters: [u8], spelling: [u8]) -> Bool {
     and spelling.find(' ') == spelling.size - 1
 }
 
+// The number on a line is a weight in a dictionary, and a count of choices in a learned file.
+pub type FileKind = dictionary | learned
+
 pub type Fault = not_utf8 | wrong_columns | bad_pinyin | bad_weight | zero_byte
 
 // The first line of a file that couldn't be read. Lines are numbered from 1.
@@ -38,8 +52,8 @@ pub const max_syllable_size = 6
 const separators = ascii_set(" '")
 const byte_order_mark = "\u{feff}"
 
-// Reads lines of a phrase, its pinyin and an optional weight, with tabs between them.
-pub fn parse(file: [u8]) -> List<Phrase> fails BadLine {
+// Reads lines of a phrase, its pinyin and an optional number, with tabs between them.
+pub fn parse(file: [u8], kind: FileKind) -> List<Phrase> fails BadLine {
   // C would take a zero byte for the end of the text.
   claim if succeeds {
     every phrase in result { not phrase.text.has(0) }
@@ -59,21 +73,25 @@ pub fn parse(file: [u8]) -> List<Phrase> fails BadLine {
     is_comment = line.starts_with("#")
     if is_comment and line.has('\r') { fail BadLine { number, fault: :wrong_columns } }
     if line.is_empty() or is_comment { continue }
-    phrases.push(parse_line(line) catch fault { fail BadLine { number, fault } })
+    phrases.push(parse_line(line, kind) catch fault { fail BadLine { number, fault } })
   }
 
   phrases
 }
 
-fn parse_line(line: Str) -> Phrase fails Fault {
+fn parse_line(line: Str, kind: FileKind) -> Phrase fails Fault {
   columns = line.split('\t').list()
   if not 2 <= columns.size <= 3 { fail :wrong_columns }
   spelling = parse_spelling(columns[1]) else fail :bad_pinyin
-  weight = if columns.size == 2 { 0 } else { parse_weight(columns[2]) else fail :bad_weight }
-  Phrase { text: columns[0].trim(), spelling, weight }
-}
+  number = if columns.size == 2 { 0 } else { columns[2].trim().to_int() else fail :bad_weight }
+  if number < 0 { fail :bad_weight }
 
-fn parse_weight(column: Str) -> Weight? { Weight.of(try column.trim().to_int()) }
+  text = columns[0].trim()
+  match kind {
+    :dictionary => Phrase { text, spelling, weight: number }
+    :learned => Phrase { text, spelling, times_chosen: number }
+  }
+}
 
 fn parse_spelling(pinyin: Str) -> Text? {
   claim if result is some(parsed) { is_terminated(parsed) }
@@ -110,11 +128,11 @@ pub fn respelled_completion(letters: Str) -> Str? {
   }
 }
 
-// Writes a file that `parse` reads back.
-pub fn format(phrases: [Phrase]) -> Text {
+// Writes a learned file, which `parse` reads back.
+pub fn format_learned(phrases: [Phrase]) -> Text {
   var file = "# phrase, pinyin, weight\n"
   for phrase in phrases {
-    file.add("{phrase.text}\t{phrase.spelling.trim()}\t{phrase.weight}\n")
+    file.add("{phrase.text}\t{phrase.spelling.trim()}\t{phrase.times_chosen}\n")
   }
 
   file

@@ -4,7 +4,7 @@ part proofs/ranking
 
 import ./candidates { Candidate }
 import ./lexicon { Branch }
-import ./phrases { Phrase, Weight, respelled_completion }
+import ./phrases { Phrase, respelled_completion }
 import ./spelling { add_word, spells, stands_for }
 import ./syllables { Piece, Splits, is_unbroken, literal_pieces, skip_apostrophes }
 import ./vocabulary { Vocabulary }
@@ -75,18 +75,10 @@ fn Reading.outranks(self, sentence: Candidate) -> Bool {
 
 data Offer { reading: read Reading, phrase: read Phrase }
 
-fn Offer.times_chosen(self) -> Weight {
-  if @reading.is_learned { @phrase.weight } else { 0 }
-}
-
-fn Offer.dictionary_weight(self) -> Weight {
-  if @reading.is_learned { @phrase.dictionary_weight } else { @phrase.weight }
-}
-
 // What covers more letters comes first, then what isn't a guess, then what the user has chosen
 // most, and then what's most common.
 fn Offer.order(self) -> (Int, Bool, Int, Int, Str) {
-  (-@reading.next, @reading.is_guess, -@times_chosen(), -@dictionary_weight(), @phrase.spelling[..])
+  (-@reading.next, @reading.is_guess, -@phrase.times_chosen, -@phrase.weight, @phrase.spelling[..])
 }
 
 fn Offer.candidate(self) -> Candidate {
@@ -191,10 +183,6 @@ const lookahead = 16
 // How likely a guess is, beside the same phrase typed in full.
 const guess_likelihood = 0.02
 
-// Learned phrases are weighed as if this many other words had been chosen too, so that a new user's
-// first few choices don't take over every sentence.
-const unseen_choices = 500.0
-
 // The last word of the likeliest sentence that ends at some position.
 data Step {
   start: Size,
@@ -242,7 +230,7 @@ fn best_sentence(splits: Splits, vocabulary: Vocabulary, may_guess: Bool) -> Sen
       invariant start == first or best.has(start)
 
       if reading.is_guess and not may_guess { continue }
-      phrase = reading.branch.finished().max_by(phrase => (phrase.weight, phrase.dictionary_weight))
+      phrase = reading.branch.finished().max_by(phrase => phrase.standing())
         else panic("a reading that was found spells a phrase")
 
       offer = Offer { reading, phrase }
@@ -295,15 +283,7 @@ fn best_sentence(splits: Splits, vocabulary: Vocabulary, may_guess: Bool) -> Sen
 // The logarithm in millionths. Whole numbers add up exactly, so a tie stays one in any order.
 fn whole_log(likelihood: F64) -> F64 { (likelihood.ln() * 1e6).round() }
 
-// Each phrase counts for 1 more than its weight, so that one with no weight has a chance.
 fn Offer.likelihood(self, vocabulary: Vocabulary) -> F64 {
-  (dictionary, learned) = (vocabulary.dictionary, vocabulary.learned)
-  (weight, total) = if @times_chosen() > 0 {
-    (@times_chosen(), learned.total_weight + F64(learned.weighted_count) + unseen_choices)
-  } else {
-    (@dictionary_weight(), dictionary.total_weight + F64(dictionary.phrases.size))
-  }
-
-  share = (F64(weight) + 1.0) / total
-  if @reading.is_guess { share * guess_likelihood } else { share }
+  as_typed = vocabulary.likelihood(@phrase)
+  if @reading.is_guess { as_typed * guess_likelihood } else { as_typed }
 }

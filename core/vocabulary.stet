@@ -9,15 +9,60 @@ pub type Vocabulary {
   pub readonly syllabary: Syllabary,
   pub readonly dictionary: Lexicon,
   pub readonly learned: Lexicon,
+  // The dictionary's weights, over all of its lines.
+  pub readonly weights: Total,
+  // The learned counts. A phrase whose count is 0 is left out, since it ranks as never chosen.
+  choices: Total,
 }
+  claim @choices.phrase_count == @learned.phrases.count(phrase => phrase.times_chosen > 0)
+
+// What some phrases' weights or counts are a share of. Each phrase counts for 1 more than its own
+// number, so that one with no weight has a chance, and so `phrase_count` is part of the whole.
+pub data Total { sum: F64, phrase_count: Size }
+
+fn Total.share(self, number: Int, unseen: F64 = 0.0) -> F64 {
+  (F64(number) + 1.0) / (@sum + F64(@phrase_count) + unseen)
+}
+
+fn total_weights(dictionary: [Phrase]) -> Total {
+  Total { sum: dictionary.sum(phrase => F64(phrase.weight)), phrase_count: dictionary.size }
+}
+
+fn total_choices(learned: [Phrase]) -> Total {
+  Total {
+    sum: learned.sum(phrase => F64(phrase.times_chosen)),
+    phrase_count: learned.count(phrase => phrase.times_chosen > 0),
+  }
+}
+
+// Learned phrases are weighed as if this many other words had been chosen too, so that a new user's
+// first few choices don't take over every sentence.
+const unseen_choices = 500.0
 
 // Anything longer is a sentence, which is unlikely to be typed again and shouldn't be saved whole.
 const max_coined_syllables = 8
 
 pub fn Vocabulary.new(dictionary_file: [u8]) -> Vocabulary fails BadLine {
-  all = phrases.parse(dictionary_file)
+  all = phrases.parse(dictionary_file, :dictionary)
   syllabary = Syllabary.new(all)
-  Vocabulary { syllabary, dictionary: Lexicon.new(all), learned: Lexicon.new([]) }
+  dictionary = Lexicon.new(all)
+  weights = total_weights(dictionary.phrases)
+  Vocabulary {
+    syllabary,
+    dictionary,
+    learned: Lexicon.new([]),
+    weights,
+    choices: total_choices([]),
+  }
+}
+
+// How likely a phrase is to be the next word, by the user's choices if it has any.
+pub fn Vocabulary.likelihood(self, phrase: Phrase) -> F64 {
+  if phrase.times_chosen > 0 {
+    @choices.share(phrase.times_chosen, unseen_choices)
+  } else {
+    @weights.share(phrase.weight)
+  }
 }
 
 // Learns from a committed line. One that took several selections, as a name does, also becomes a
@@ -32,7 +77,7 @@ pub fn Vocabulary.learn(edit self, selections: [Selection]) {
       invariant adds_only_choices(old @learned, @learned, selections)
 
       prove forms(selections[..at], selection.words, word.text)
-      if not selection.forgotten.has(word.text.bytes) { @count_use(word.text, word.spelling) }
+      if not selection.forgotten.has(word.text.bytes) { @count_choice(word.text, word.spelling) }
     }
   }
 
@@ -45,15 +90,24 @@ pub fn Vocabulary.learn(edit self, selections: [Selection]) {
     proof texts_join(words)
     spec last = selections.size - 1
     prove forms(selections[..last], selections[last].words, text)
-    @count_use(text, spelling)
+    @count_choice(text, spelling)
   }
 }
 
-fn Vocabulary.count_use(edit self, text: Str, spelling: Str) {
+fn Vocabulary.count_choice(edit self, text: Str, spelling: Str) {
   require is_terminated(spelling)
 
-  @learned.count_use(text, spelling, @dictionary.weight_of(text, spelling))
+  var phrase = Phrase { text, spelling }
+  for entry in @dictionary.spelled(spelling) {
+    if entry.text == text { weigh(edit phrase, entry) }
+  }
+
+  @choices.sum += 1.0
+  if @learned.count_choice(phrase) { @choices.phrase_count += 1 }
 }
+
+// A dictionary may have several entries for a phrase, and then the largest weight counts.
+fn weigh(edit learned: Phrase, entry: Phrase) { learned.weight = max(learned.weight, entry.weight) }
 
 spec fn adds_only_choices(before: Lexicon, after: Lexicon, selections: [Selection]) -> Bool {
   every text: List<u8> {
@@ -68,26 +122,33 @@ proof fn texts_join(words: [Phrase]) {
 }
 
 // Returns whether the text had been learned.
-pub fn Vocabulary.forget(edit self, text: [u8]) -> Bool { @learned.remove(text) }
+pub fn Vocabulary.forget(edit self, text: [u8]) -> Bool {
+  if not @learned.remove(text) { return false }
 
-pub fn Vocabulary.save_learned(self) -> Text { phrases.format(@learned.phrases) }
+  // Subtracting wouldn't do, since a huge count rounds the small ones out of the sum.
+  @choices = total_choices(@learned.phrases)
+  true
+}
+
+pub fn Vocabulary.save_learned(self) -> Text { phrases.format_learned(@learned.phrases) }
 
 pub fn Vocabulary.load_learned(edit self, file: [u8]) fails BadLine {
-  var totals = add_up_repeats(phrases.parse(file))
-  add_dictionary_weights(edit totals, @dictionary)
-  @learned = Lexicon.new(totals.values())
+  var loaded = add_up_repeats(phrases.parse(file, :learned))
+  add_dictionary_weights(edit loaded, @dictionary)
+  @learned = Lexicon.new(loaded.values())
+  @choices = total_choices(@learned.phrases)
 }
 
 // Files that were joined may each have counted the same phrase.
 fn add_up_repeats(all: [Phrase]) -> Map<(Text, Text), Phrase> {
-  var totals = Map<(Text, Text), Phrase>()
+  var merged = Map<(Text, Text), Phrase>()
   for phrase in all {
-    edit total =
-      totals.get_or_insert((phrase.text, phrase.spelling), Phrase { ..phrase, weight: 0 })
-    total.weight = total.weight.saturating_add(phrase.weight)
+    edit kept =
+      merged.get_or_insert((phrase.text, phrase.spelling), Phrase { ..phrase, times_chosen: 0 })
+    kept.times_chosen = kept.times_chosen.saturating_add(phrase.times_chosen)
   }
 
-  totals
+  merged
 }
 
 // Each spelling is looked up once, or files with many homophones would take quadratic time.
@@ -97,7 +158,7 @@ fn add_dictionary_weights(edit learned: Map<(Text, Text), Phrase>, dictionary: L
   for spelling in spellings {
     for entry in dictionary.spelled(spelling) {
       if edit learned.get((entry.text, entry.spelling)) is some(phrase) {
-        phrase.dictionary_weight = max(phrase.dictionary_weight, entry.weight)
+        weigh(edit phrase, entry)
       }
     }
   }

@@ -1,5 +1,5 @@
 fn selection(words: Str) -> Selection {
-  Selection { text: "", words: phrases.parse(words), letters: [], depths: [] }
+  Selection { text: "", words: phrases.parse(words, :dictionary), letters: [], depths: [] }
 }
 
 fn learned_from(selections: [Selection]) -> Text {
@@ -45,6 +45,21 @@ table Chosen | line: Str {
 
 fn Vocabulary.choose_each(edit self, choices: [Chosen]) {
   for chosen in choices { @learn([selection(chosen.line)]) }
+}
+
+test "the total counts each choice, and each phrase that was chosen" (choices: List<Chosen>) {
+  var vocabulary = Vocabulary.new("")
+  vocabulary.load_learned("泥\tni\t0")
+  vocabulary.choose_each(choices)
+  expect vocabulary.choices == Total { sum: F64(choices.size), phrase_count: Set.of(choices).size }
+}
+
+test "forgetting a phrase leaves the others' total, whatever its count was" {
+  var vocabulary = Vocabulary.new("")
+  vocabulary.load_learned("西\txi\t{each(0, 1, Int.max_value())}\n洗\txi\t3")
+  expect vocabulary.forget("西")
+  expect vocabulary.learned.phrases == [Phrase { text: "洗", spelling: "xi ", times_chosen: 3 }]
+  expect vocabulary.choices == Total { sum: 3.0, phrase_count: 1 }
 }
 
 test "each choice is counted once, however many machines' files are joined" (

@@ -90,7 +90,8 @@ pub fn Desktop.first_for(edit self, letters: Str) -> Text { @page_for(letters).c
 
 // Returns each phrase in a save, with its count.
 pub fn Desktop.saved(self) -> List<Text> {
-  phrases.parse(@engine.save_learned()).map(phrase => "{phrase.text} {phrase.weight}")
+  phrases.parse(@engine.save_learned(), :learned)
+    .map(phrase => "{phrase.text} {phrase.times_chosen}")
 }
 
 // Returns what the application has after these keys, with the sample dictionary.

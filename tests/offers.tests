@@ -125,7 +125,7 @@ test "choices rank the same before and after a restart" (
 
 // Returns each text in a save, with its count.
 fn counts(engine: Engine) -> Map<Text, Int> {
-  Map.of(parse(engine.save_learned()), phrase => (phrase.text, phrase.weight))
+  Map.of(parse(engine.save_learned(), :learned), phrase => (phrase.text, phrase.times_chosen))
 }
 
 test "choosing a phrase's text counts once for it, and for nothing else" (
