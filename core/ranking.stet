@@ -3,10 +3,10 @@
 part proofs/ranking
 
 import ./candidates { Candidate }
-import ./lexicon { Branch }
-import ./phrases { Phrase, respelled_completion }
-import ./spelling { add_word, spells, stands_for }
-import ./syllables { Piece, Splits, is_unbroken, literal_pieces, skip_apostrophes }
+import ./phrases { Phrase }
+import ./readings { Reading }
+import ./spelling { add_word, stands_for }
+import ./syllables { Splits, skip_apostrophes }
 import ./vocabulary { Vocabulary }
 
 // Returns the candidates for the start of what was typed, best first.
@@ -15,18 +15,12 @@ pub fn rank(splits: Splits, vocabulary: Vocabulary) -> List<Candidate> {
   claim every candidate in result { candidate.reads(splits.typed, 0) }
 
   first = skip_apostrophes(splits.typed, 0)
-  split = readings_at(splits, first, vocabulary)
-
-  // The best splits can miss a phrase that's typed in full, as ji'er'men does jie'r'men.
-  in_full = readings_at(splits, first, vocabulary, is_literal: true)
-    .filter(reading => reading.next == splits.typed.size)
-  readings =
-    split + in_full.filter(reading => not split.any(known => known.place() == reading.place()))
+  found = readings.all_at(splits, first, vocabulary)
   var offers = List<Offer>()
-  for reading in readings {
+  for reading in found {
     invariant every offer in offers { offer.reads(splits.typed, first) }
 
-    for phrase in reading.branch.finished() { offers.push(Offer { reading, phrase }) }
+    for phrase in reading.phrases() { offers.push(Offer { reading, phrase }) }
   }
 
   offers.sort_by(offer => offer.order())
@@ -34,7 +28,7 @@ pub fn rank(splits: Splits, vocabulary: Vocabulary) -> List<Candidate> {
   var candidates = List<Candidate>(), listed = Set<Text>()
   if choose_sentence(splits, offers, vocabulary) is some(sentence)
       and sentence.words.size > 1
-      and not readings.any(reading => reading.outranks(sentence)) {
+      and not found.any(reading => outranks(reading, sentence)) {
     listed.add(sentence.text)
     candidates.push(as_phrase(sentence, offers) else sentence)
   }
@@ -52,25 +46,10 @@ pub fn rank(splits: Splits, vocabulary: Vocabulary) -> List<Candidate> {
   candidates
 }
 
-// One way to read some of the letters, and the phrases that begin that way.
-data Reading {
-  branch: Branch,
-  is_learned: Bool,
-  next: Size,
-  ends: List<Size> = [],
-  // Whether a whole syllable was read as the start of a longer one.
-  is_guess: Bool = false,
-}
-
-// Readings with the same place have the same phrases, and can go on in the same ways.
-fn Reading.place(self) -> (List<u8>, Bool, Size, Bool) {
-  (copy @branch.prefix, @is_learned, @next, @is_guess)
-}
-
 // A sentence is only the engine's opinion, so it gives way to a phrase that covers more, or that
 // covers as much without a guess.
-fn Reading.outranks(self, sentence: Candidate) -> Bool {
-  @next > sentence.covered or (@next == sentence.covered and not @is_guess)
+fn outranks(reading: Reading, sentence: Candidate) -> Bool {
+  reading.next > sentence.covered or (reading.next == sentence.covered and not reading.is_guess)
 }
 
 data Offer { reading: read Reading, phrase: read Phrase }
@@ -81,9 +60,7 @@ fn Offer.order(self) -> (Int, Bool, Int, Int, Str) {
   (-@reading.next, @reading.is_guess, -@phrase.times_chosen, -@phrase.weight, @phrase.spelling[..])
 }
 
-fn Offer.candidate(self) -> Candidate {
-  Candidate { text: @phrase.text, words: [@phrase], ends: @reading.ends, covered: @reading.next }
-}
+fn Offer.candidate(self) -> Candidate { @reading.candidate(@phrase) }
 
 // Returns the phrase that has a sentence's text and letters, if there is one. The user can't tell
 // them apart, and choosing the sentence would teach its words in place of the phrase.
@@ -93,83 +70,6 @@ fn as_phrase(sentence: Candidate, offers: [Offer]) -> Candidate? {
       offer => offer.reading.next == sentence.covered and offer.phrase.text == sentence.text
     )
     .map(offer => offer.candidate())
-}
-
-// Returns each reading of the letters from `start` that spells a phrase. A literal one may split
-// them anywhere, but takes no letters for the start of a longer syllable.
-fn readings_at(
-  splits: Splits,
-  start: Size,
-  vocabulary: Vocabulary,
-  is_literal: Bool = false,
-) -> List<Reading> {
-  require start <= splits.typed.size
-  claim every reading in result { reading.reads(splits.typed, start) and start < reading.next }
-  claim every reading in result { not reading.branch.finished().is_empty() }
-
-  // The dictionary's are found first, so that a learned count of 0 never wins a tie with them.
-  var pending: List<Reading> = [
-    Reading { branch: vocabulary.learned.root(), is_learned: true, next: start },
-    Reading { branch: vocabulary.dictionary.root(), is_learned: false, next: start },
-  ]
-
-  // Two splits can reach the same branch at the same letter. Following both could take
-  // exponential time.
-  var found = List<Reading>(), seen = Set<(List<u8>, Bool, Size, Bool)>()
-  while pending.pop() is some(reading) {
-    invariant every waiting in pending { waiting.reads(splits.typed, start) }
-    invariant every done in found { done.reads(splits.typed, start) and start < done.next }
-    invariant every done in found { not done.branch.finished().is_empty() }
-
-    if not seen.put(reading.place()) { continue }
-    if splits.pieces.get(reading.next) is some(best) {
-      pieces = if is_literal { literal_pieces(splits.typed, reading.next)[..] } else { best[..] }
-      for piece in pieces {
-        for branch in follow(reading.branch, piece) {
-          proof reads_one_more_piece(reading, splits.typed, start, piece, branch)
-          pending.push(reading.extended(piece, branch))
-        }
-      }
-    }
-
-    if reading.next > start and not reading.branch.finished().is_empty() { found.push(reading) }
-  }
-
-  found
-}
-
-fn follow(branch: Branch, piece: Piece) -> List<Branch> {
-  from branch
-  claim every child in result {
-    piece.fit is not :stray and (piece.letters.has(' ') or child.is_child_of(branch, piece.letters))
-  }
-
-  match piece.fit {
-    :whole => if branch.child(piece.letters) is some(child) { [child] } else { [] }
-    :whole_or_longer | :shortened => {
-      var children = branch.children(piece.letters)
-      if respelled_completion(piece.letters) is some(syllable)
-          and branch.child(syllable) is some(child) {
-        children.push(child)
-      }
-
-      children
-    }
-    :stray => []
-  }
-}
-
-fn Reading.extended(self, piece: Piece, branch: Branch) -> Reading {
-  from branch
-
-  is_longer = branch.prefix.size - @branch.prefix.size > piece.letters.size + 1
-  Reading {
-    branch,
-    is_learned: @is_learned,
-    next: piece.next,
-    ends: @ends + [piece.end],
-    is_guess: @is_guess or (piece.fit is :whole_or_longer and is_longer),
-  }
 }
 
 // A sentence's words start within this many letters, and the rest of a longer line is offered once
@@ -225,12 +125,12 @@ fn best_sentence(splits: Splits, vocabulary: Vocabulary, may_guess: Bool) -> Sen
 
     so_far = if start == first { 0.0 } else { best.get(start)?.log_likelihood else continue }
     follows_a_guess = best.get(start)?.has_guess else false
-    for reading in readings_at(splits, start, vocabulary) {
+    for reading in readings.along_splits(splits, start, vocabulary) {
       invariant leads_back(best, splits.typed, first, splits.typed.size)
       invariant start == first or best.has(start)
 
       if reading.is_guess and not may_guess { continue }
-      phrase = reading.branch.finished().max_by(phrase => phrase.standing())
+      phrase = reading.phrases().max_by(phrase => phrase.standing())
         else panic("a reading that was found spells a phrase")
 
       offer = Offer { reading, phrase }

@@ -85,7 +85,7 @@ pub fn Syllabary.split(self, typed: [Ascii]) -> Splits {
     invariant every count in flaws { 0 <= count <= max_syllable_size * (typed.size - start) }
 
     if typed[start] == '\'' { continue }
-    options = @pieces_at(typed, start)
+    options = pieces_at(typed, start, (letters, following) => @fit(letters, following))
     fewest = options.map(piece => piece.flaws() + flaws[piece.next]).min()
       else panic("a letter always starts a piece")
 
@@ -96,7 +96,17 @@ pub fn Syllabary.split(self, typed: [Ascii]) -> Splits {
   Splits { typed, pieces, is_whole: flaws[skip_apostrophes(typed, 0)] == 0 }
 }
 
-fn Syllabary.pieces_at(self, typed: [Ascii], start: Size) -> List<Piece> {
+// Returns each run of letters from `start` as a whole syllable, however bad a split that would
+// make.
+pub fn whole_pieces_at(typed: [Ascii], start: Size) -> List<Piece> {
+  claim every piece in result { is_unbroken(typed, start, piece) }
+
+  pieces_at(typed, start, (letters, _) => if is_lowercase(letters) { :whole } else { :stray })
+}
+
+// Returns the pieces that begin at `start`, shortest first. `fit_of` is given each run of letters
+// and what follows it. Only a single letter makes a stray piece.
+fn pieces_at(typed: [Ascii], start: Size, fit_of: fn(Str, Ascii?) -> Fit) -> List<Piece> {
   claim every piece in result { is_unbroken(typed, start, piece) }
   claim if start < typed.size and typed[start] != '\'' { not result.is_empty() }
 
@@ -106,27 +116,10 @@ fn Syllabary.pieces_at(self, typed: [Ascii], start: Size) -> List<Piece> {
     end = last + 1
     written = Text.of(copy typed[start..end])
     letters = standard_form(written)
-    fit = @fit(letters, typed.get(end))
+    fit = fit_of(letters, typed.get(end))
     if fit is not :stray or last == start {
       pieces.push(Piece { letters, fit, end, next: skip_apostrophes(typed, end) })
     }
-  }
-
-  pieces
-}
-
-// Returns each run of letters from `start` as a whole syllable, however bad a split that would
-// make.
-pub fn literal_pieces(typed: [Ascii], start: Size) -> List<Piece> {
-  claim every piece in result { is_unbroken(typed, start, piece) }
-
-  var pieces = List<Piece>()
-  for last in start..min(start + max_syllable_size, typed.size) {
-    if typed[last] is not 'a'..='z' { break }
-    end = last + 1
-    written = Text.of(copy typed[start..end])
-    letters = standard_form(written)
-    pieces.push(Piece { letters, fit: :whole, end, next: skip_apostrophes(typed, end) })
   }
 
   pieces
@@ -160,6 +153,8 @@ fn Piece.flaws(self) -> Int {
     :stray => 3
   }
 }
+
+fn is_lowercase(letters: Str) -> Bool { letters.bytes.all(c => c is 'a'..='z') }
 
 fn has_vowel(letters: Str) -> Bool { letters.bytes.any(c => is_vowel(c)) }
 

@@ -2,14 +2,8 @@
 
 part of ranking
 
-spec fn Reading.reads(self, typed: [Ascii], start: Int) -> Bool {
-  0 <= start <= @next <= typed.size and spells(typed[start..@next], @branch.prefix)
-}
-
 spec fn Offer.reads(self, typed: [Ascii], start: Int) -> Bool {
-  @reading.reads(typed, start)
-    and start < @reading.next
-    and @phrase.spelling.bytes == @reading.branch.prefix
+  @reading.is_found_at(typed, start) and @phrase.spelling.bytes == @reading.branch.prefix
 }
 
 // Each step reads its own letters. Those that end by `limit` start at `first` or at another's end.
@@ -35,18 +29,6 @@ proof fn reads_leading_apostrophes(candidate: Candidate, typed: [Ascii], first: 
     typed[first..candidate.covered],
     candidate.words.flat_map(word => word.spelling.bytes),
   )
-}
-
-proof fn reads_one_more_piece(
-  reading: Reading,
-  typed: [Ascii],
-  start: Int,
-  piece: Piece,
-  child: Branch,
-) {
-  require reading.reads(typed, start), is_unbroken(typed, reading.next, piece)
-  require child.is_child_of(reading.branch, piece.letters)
-  claim spells(typed[start..piece.next], child.prefix)
 }
 
 proof fn row_reads_one_more_word(
