@@ -1,4 +1,4 @@
-// Finds the candidates for some letters, and puts them in order.
+// Puts the candidates for some letters in order: at most one leader, and then the phrases.
 
 part proofs/ranking
 
@@ -24,14 +24,12 @@ pub fn rank(splits: Splits, vocabulary: Vocabulary) -> List<Candidate> {
     for phrase in reading.phrases() { offers.push(Offer { reading, phrase }) }
   }
 
-  offers.sort_by(offer => offer.order())
+  offers.sort_with((a, b) => a.comes_before(b))
 
   var candidates = List<Candidate>(), listed = Set<Text>()
-  if choose_sentence(splits, offers, vocabulary) is some(sentence)
-      and sentence.words.size > 1
-      and not found.any(reading => outranks(reading, sentence)) {
-    listed.add(sentence.text)
-    candidates.push(as_phrase(sentence, offers) else sentence)
+  if leader(splits, offers, vocabulary) is some(candidate) {
+    listed.add(candidate.text)
+    candidates.push(candidate)
   }
 
   for offer in offers {
@@ -47,42 +45,54 @@ pub fn rank(splits: Splits, vocabulary: Vocabulary) -> List<Candidate> {
   candidates
 }
 
-// A sentence is only the engine's opinion, so it gives way to a phrase that covers more, or that
-// covers as much without a guess.
-fn outranks(reading: Reading, sentence: Candidate) -> Bool {
-  reading.next > sentence.covered or (reading.next == sentence.covered and not reading.is_guess)
+// Returns the candidate that goes ahead of the sorted offers, or none if the first of them leads.
+fn leader(splits: Splits, offers: [Offer], vocabulary: Vocabulary) -> Candidate? {
+  likeliest = try sentences.likeliest(splits, vocabulary)
+
+  // If whole syllables can make a sentence as they are, only a single phrase may change one.
+  is_overruled = likeliest.has_guess
+    and splits.is_whole
+    and not offers.any(offer => offer.looks_like(likeliest.candidate))
+  exact = if is_overruled { sentences.likeliest_exact(splits, vocabulary) } else { none }
+  sentence = (exact else likeliest).candidate
+
+  // A single word takes its place among the phrases. A longer sentence is only the engine's
+  // opinion, so it gives way to a phrase that fits the letters as well.
+  if sentence.words.size == 1 or (offers.first() is some(best) and best.outranks(sentence)) {
+    return none
+  }
+
+  // A phrase that looks the same leads in its place, or choosing it would teach only its words.
+  if offers.first_where(offer => offer.looks_like(sentence)) is some(offer) {
+    offer.candidate()
+  } else {
+    sentence
+  }
 }
 
+// A phrase, with the reading that found it.
 data Offer { reading: read Reading, phrase: read Phrase }
-
-// What covers more letters comes first, then what isn't a guess, then what the user has chosen
-// most, and then what's most common.
-fn Offer.order(self) -> (Int, Bool, Int, Int, Str) {
-  (-@reading.next, @reading.is_guess, -@phrase.times_chosen, -@phrase.weight, @phrase.spelling[..])
-}
 
 fn Offer.candidate(self) -> Candidate { @reading.candidate(@phrase) }
 
-// Returns the phrase that has a sentence's text and letters, if there is one. The user can't tell
-// them apart, and choosing the sentence would teach its words in place of the phrase.
-fn as_phrase(sentence: Candidate, offers: [Offer]) -> Candidate? {
-  offers
-    .first_where(
-      offer => offer.reading.next == sentence.covered and offer.phrase.text == sentence.text
-    )
-    .map(offer => offer.candidate())
-}
-
-// Returns the likeliest sentence, which may be a single word. But if whole syllables were typed and
-// can make a sentence as they are, only a single phrase may change one of them.
-fn choose_sentence(splits: Splits, offers: [Offer], vocabulary: Vocabulary) -> Candidate? {
-  likeliest = try sentences.likeliest(splits, vocabulary)
-  if likeliest.has_guess
-      and splits.is_whole
-      and as_phrase(likeliest.candidate, offers) is none
-      and sentences.likeliest_exact(splits, vocabulary) is some(exact) {
-    return exact.candidate
+// What covers more letters comes first, then what isn't a guess, then what the user has chosen
+// most, and then what's most common.
+fn Offer.comes_before(self, other: Offer) -> Bool {
+  if @reading.next != other.reading.next { return @reading.next > other.reading.next }
+  if @reading.is_guess != other.reading.is_guess { return not @reading.is_guess }
+  if @phrase.standing() != other.phrase.standing() {
+    return @phrase.standing() > other.phrase.standing()
   }
 
-  likeliest.candidate
+  @phrase.spelling < other.phrase.spelling
+}
+
+// Whether it covers more letters than the sentence, or as many without a guess.
+fn Offer.outranks(self, sentence: Candidate) -> Bool {
+  @reading.next > sentence.covered or (@reading.next == sentence.covered and not @reading.is_guess)
+}
+
+// Whether it has the sentence's text and letters, so that the user can't tell them apart.
+fn Offer.looks_like(self, sentence: Candidate) -> Bool {
+  @reading.next == sentence.covered and @phrase.text == sentence.text
 }
