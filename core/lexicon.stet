@@ -1,6 +1,7 @@
 // Finds phrases by their spelling, one syllable at a time.
 
-import ./phrases { Phrase, is_syllable_from }
+import ./phrases { Phrase }
+import ./spelling { is_syllable_from }
 
 // The phrases are sorted by spelling, so the list serves as a trie and needs no index beside it.
 // Phrases that are spelled alike stay in the order in which they came.

@@ -1,4 +1,6 @@
-// Reads and writes lists of phrases. The dictionary and the learned phrases share this format.
+// Phrases, and the files that list them. The dictionary and the learned phrases share one format.
+
+import ./umlauts { standard_form }
 
 pub type Weight = Int where it >= 0
 pub type Count = Int where it >= 0
@@ -27,15 +29,6 @@ pub fn Phrase.standing(self) -> Standing {
 // Whether a spelling's last syllable has its space.
 pub fn is_terminated(spelling: Str) -> Bool {
   spelling.is_empty() or spelling[spelling.size - 1] == ' '
-}
-
-// Whether this is the spelling of a single syllable, and one that begins with these letters. It may
-// be typed with a u, if it's lüe or nüe.
-pub spec fn is_syllable_from(letters: [u8], spelling: [u8]) -> Bool {
-  (letters.is_prefix_of(spelling)
-      or (letters == "lu" and spelling.starts_with("lve"))
-      or (letters == "nu" and spelling.starts_with("nve")))
-    and spelling.find(' ') == spelling.size - 1
 }
 
 // The number on a line is a weight in a dictionary, and a count of choices in a learned file.
@@ -108,24 +101,6 @@ fn parse_spelling(pinyin: Str) -> Text? {
   }
 
   if spelling.is_empty() { none } else { spelling }
-}
-
-// Typists and dictionaries write lüe and nüe with either a u or a v.
-pub fn standard_form(syllable: Str) -> Str {
-  match syllable {
-    "lue" => "lve"
-    "nue" => "nve"
-    else => syllable
-  }
-}
-
-// Returns the syllable that these letters begin as it's typed, but not in its standard form.
-pub fn respelled_completion(letters: Str) -> Str? {
-  match letters {
-    "lu" => "lve"
-    "nu" => "nve"
-    else => none
-  }
 }
 
 // Writes a learned file, which `parse` reads back.

@@ -2,9 +2,10 @@
 
 import ./candidates { Candidate }
 import ./lexicon { Branch }
-import ./phrases { Phrase, respelled_completion }
+import ./phrases { Phrase }
 import ./spelling { spells }
 import ./syllables { Piece, Splits, is_unbroken, whole_pieces_at }
+import ./umlauts { respelled_completion }
 import ./vocabulary { Vocabulary }
 
 // One way to read some of the letters, and the phrases that begin that way.

@@ -1,6 +1,6 @@
 // Says which letters may stand for which syllables. It's only for claims, and none of it runs.
 
-import ./phrases { Phrase, is_syllable_from }
+import ./phrases { Phrase }
 
 // Whether the text is just these words, and the letters spell them.
 pub spec fn stands_for(text: [u8], words: [Phrase], letters: [u8]) -> Bool {
@@ -25,6 +25,15 @@ pub spec fn spells(letters: [u8], spelling: [u8]) -> Bool {
 // A run of letters may be just the start of its syllable, as an initial is.
 pub spec fn spells_one(run: [u8], syllable: [u8]) -> Bool {
   not run.is_empty() and not run.has('\'') and is_syllable_from(with_v(run), syllable)
+}
+
+// Whether this is the spelling of a single syllable, and one that begins with these letters. It may
+// be typed with a u, if it's lüe or nüe.
+pub spec fn is_syllable_from(letters: [u8], spelling: [u8]) -> Bool {
+  (letters.is_prefix_of(spelling)
+      or (letters == "lu" and spelling.starts_with("lve"))
+      or (letters == "nu" and spelling.starts_with("nve")))
+    and spelling.find(' ') == spelling.size - 1
 }
 
 // The rule that `standard_form` has to follow.

@@ -1,8 +1,9 @@
 // Splits a run of letters into syllables. Where several splits are equally good, as with fang'an
 // and fan'gan, all of them are kept, and the ranking of phrases decides.
 
-import ./phrases { Phrase, max_syllable_size, respelled_completion, standard_form }
+import ./phrases { Phrase, max_syllable_size }
 import ./spelling { with_v }
+import ./umlauts { respelled_completion, standard_form }
 
 // The syllables that a dictionary uses. Each start of one maps to whether it's a syllable itself.
 pub type Syllabary { is_whole: Map<Text, Bool> }
