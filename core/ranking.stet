@@ -51,7 +51,7 @@ fn leader(splits: Splits, offers: [Offer], vocabulary: Vocabulary) -> Candidate?
 
   // If whole syllables can make a sentence as they are, only a single phrase may change one.
   is_overruled = likeliest.has_guess
-    and splits.is_whole
+    and splits.has_only_whole_syllables
     and not offers.any(offer => offer.looks_like(likeliest.candidate))
   exact = if is_overruled { sentences.likeliest_exact(splits, vocabulary) } else { none }
   sentence = (exact else likeliest).candidate

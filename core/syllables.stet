@@ -5,12 +5,15 @@ import ./phrases { Phrase, max_syllable_size }
 import ./spelling { with_v }
 import ./umlauts { respelled_completion, standard_form }
 
-// The syllables that a dictionary uses. Each start of one maps to whether it's a syllable itself.
-pub type Syllabary { is_whole: Map<Text, Bool> }
-  claim every start, _ in @is_whole { not start.has(' ') }
+// The syllables that a dictionary uses, with every prefix of each.
+pub type Syllabary { prefixes: Map<Text, Prefix> }
+  claim every start, _ in @prefixes { not start.has(' ') }
+
+// Whether a prefix is a syllable itself, as "ha" is and "zho" isn't.
+type Prefix = syllable | unfinished
 
 pub fn Syllabary.new(dictionary: [Phrase]) -> Syllabary {
-  var syllables = Set<Text>(), is_whole = Map<Text, Bool>()
+  var syllables = Set<Text>(), prefixes = Map<Text, Prefix>()
   for phrase in dictionary {
     invariant every known in syllables { not known.has(' ') }
 
@@ -18,15 +21,15 @@ pub fn Syllabary.new(dictionary: [Phrase]) -> Syllabary {
   }
 
   for syllable in syllables {
-    invariant every known, _ in is_whole { not known.has(' ') }
+    invariant every known, _ in prefixes { not known.has(' ') }
 
     for size in 1..=syllable.size {
       start = syllable.first_bytes(size)
-      is_whole[start] = syllables.has(start)
+      prefixes[start] = if syllables.has(start) { :syllable } else { :unfinished }
     }
   }
 
-  Syllabary { is_whole }
+  Syllabary { prefixes }
 }
 
 // Which syllables some letters may stand for.
@@ -53,8 +56,7 @@ pub data Piece {
 pub type Splits {
   pub readonly typed: List<Ascii>,
   pub readonly pieces: List<List<Piece>>,
-  // Whether they're nothing but whole syllables.
-  pub readonly is_whole: Bool,
+  pub readonly has_only_whole_syllables: Bool,
 }
   claim @pieces.size == @typed.size
   // Any letters can be split, however badly they're spelled.
@@ -94,7 +96,7 @@ pub fn Syllabary.split(self, typed: [Ascii]) -> Splits {
     flaws[start] = fewest
   }
 
-  Splits { typed, pieces, is_whole: flaws[skip_apostrophes(typed, 0)] == 0 }
+  Splits { typed, pieces, has_only_whole_syllables: flaws[skip_apostrophes(typed, 0)] == 0 }
 }
 
 // Returns each run of letters from `start` as a whole syllable, however bad a split that would
@@ -135,7 +137,7 @@ fn Syllabary.fit(self, letters: Str, following: Ascii?) -> Fit {
   if not has_vowel(letters) { return :shortened }
 
   may_be_longer = letters.size == 1 or following is none
-  if @is_whole.get(letters) == true {
+  if @prefixes.get(letters) == :syllable {
     return if may_be_longer { :whole_or_longer } else { :whole }
   }
 
@@ -143,7 +145,7 @@ fn Syllabary.fit(self, letters: Str, following: Ascii?) -> Fit {
 }
 
 fn Syllabary.begins_a_syllable(self, letters: Str) -> Bool {
-  @is_whole.has(letters) or (respelled_completion(letters) is some(whole) and @is_whole.has(whole))
+  @prefixes.has(letters) or (respelled_completion(letters) is some(whole) and @prefixes.has(whole))
 }
 
 // An initial counts for each of its letters, so that "sh" is as good as s'h, for Shanghai.
