@@ -13,6 +13,7 @@ pub type Composition { pub readonly line: Line, splits: Splits, menu: Menu }
   // **Apostrophe.** The candidates are for the letters as they are now, whatever has been edited.
   claim every candidate in @menu.candidates { candidate.reads(@line.open, 0) }
   claim @line.is_spelled_as_typed()
+  claim @splits.typed == @line.open
 
 pub type Command =
   | change(Edit)
@@ -150,10 +151,10 @@ pub fn Composition.run(edit self, command: Command, vocabulary: Vocabulary) -> L
   finished
 }
 
-// Call this once the vocabulary has forgotten a phrase.
+// Call this once the vocabulary has forgotten a phrase. The splits stay, since they only depend on
+// the letters and the dictionary.
 pub fn Composition.forget(edit self, text: [u8], vocabulary: Vocabulary) {
   @line.forget(text)
-  @splits = vocabulary.syllabary.split(@line.open)
   @menu.refill(ranking.rank(@splits, vocabulary))
 }
 
