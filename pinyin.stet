@@ -3,7 +3,7 @@
 
 pub module
 
-part claims/scenarios, claims/terms
+part claims/key, claims/scenarios, claims/terms
 
 // A panic would end the daemon, and leave the whole desktop without a keyboard.
 must not panic
@@ -155,185 +155,36 @@ export fn Engine.set_mode(edit self, mode: Mode) -> Instructions {
   @instructions(commit)
 }
 
-// Call this once for each press, repeat and release of a key.
+// Call this once for each press, repeat and release of a key. Its claims are spelled out in
+// claims/key.stet.
 export fn Engine.key(edit self, event: KeyEvent) -> Instructions {
   // **Passwords.** The key leaves no trace at all.
   claim @field == old @field
-  claim if old @field is not :text {
-    identical(self, old self)
-      and result.pass_through
-      and result.commit == ""
-      and result.show is none
-  }
+    and KeyCall.new(old self, event, self, result).leaves_no_trace_outside_text()
 
   // **English.** The application gets every key, and nothing is shown, committed or learned.
-  claim if old @mode is :english {
-    (result.pass_through or event.stroke is :release)
-      and result.show is none
-      and has_done_nothing(old self, self, result)
-  }
+  claim KeyCall.new(old self, event, self, result).passes_english_through()
 
   // **Switching.** A tap of Shift switches modes, and no other key does.
-  spec ends_a_tap = (old @field) is :text
-    and event.stroke is :release
-    and not event.is_shortcut
-    and (old @shift_tap.code) == event.code
-  claim result.mode == @mode
-  claim if ends_a_tap { has_switched(old self, self, result) } else { @mode == old @mode }
+  claim KeyCall.new(old self, event, self, result).switches_by_taps()
 
-  // A tap begins with a plain press of Shift, and only outlasts its repeats and other releases.
-  claim if @field is :text {
-    every code: u32 {
-      (@shift_tap.code == code) == match event.stroke {
-        :press => event.code == code and event.key is :shift and not event.is_shortcut
-        :repeat => (old @shift_tap.code) == code and event.code == code and event.key is :shift
-        :release => (old @shift_tap.code) == code and event.code != code
-      }
-    }
-  }
+  // **One owner.** No key is lost or typed twice.
+  claim KeyCall.new(old self, event, self, result).has_one_owner()
 
-  // **What I see.** A digit takes the candidate at its number, and Space takes the highlighted one.
-  spec is_typing = (old @field) is :text
-    and (old @mode) is :chinese
-    and event.stroke is not :release
-    and not event.is_shortcut
-  claim if @field is :text { result.show == @view() }
-  claim if result.show is some(view) { view.can_be_chosen_from() }
-  claim if is_typing and event.key is :character(c) and (old self).view() is some(shown) {
-    (if c is '1'..='9' { has_taken(result, shown, c - '0') })
-      and (if c == ' ' { has_taken(result, shown, shown.highlighted) })
-  }
+  // **Releases.** One is only consumed if the key's press was, and all of its repeats.
+  claim KeyCall.new(old self, event, self, result).pairs_releases()
 
-  // **One mark.** Punctuation commits the highlighted candidate in place of its letters. Then it
-  // either adds its mark or passes through.
-  spec before = old @composition.line
-  spec mark = if is_typing { (old self).mark_for(event.key) } else { "" }
-  claim if is_typing and is_punctuation(event.key) and (old self).view() is some(shown) {
-    result.pass_through == (mark == "")
-      and result.show is none
-      and result.commit.bytes
-        == shown.selected()
-          + shown.highlighted_text()
-          + (old @composition).after_highlighted()
-          + mark.bytes
-  }
+  // **Editing.** Each key does its own job to the line, once.
+  claim KeyCall.new(old self, event, self, result).edits_the_line()
 
-  // With no line, a mark is committed by itself, and teaches nothing.
-  claim if mark != "" and before.is_empty() {
-    not result.pass_through
-      and result.show is none
-      and result.commit == mark
-      and identical(@vocabulary, old @vocabulary)
-  }
+  // **What I see.** A digit, Space and Enter take what was on the screen.
+  claim KeyCall.new(old self, event, self, result).follows_the_screen()
 
-  // The application never gets both a key and its mark.
-  claim if result.pass_through and before.is_empty() { result.commit == "" }
+  // **One mark.** Punctuation either gives its mark or passes through.
+  claim KeyCall.new(old self, event, self, result).gives_one_mark()
 
-  // Only a quote that's committed takes a turn.
-  claim (@marks.is_in_double_quotes != old @marks.is_in_double_quotes) == (mark is "“" | "”")
-  claim (@marks.is_in_single_quotes != old @marks.is_in_single_quotes) == (mark is "‘" | "’")
-
-  // A number goes on from a digit that the application got, until the next key apart from Shift.
-  claim if @field is :text and not ends_a_tap {
-    @marks.is_in_number
-      == if event.stroke is :release or event.key is :shift {
-        old @marks.is_in_number
-      } else {
-        event.key is :character('0'..='9') and result.pass_through and not event.is_shortcut
-      }
-  }
-
-  // Enter commits the line as it stands, and so does Space if there are no candidates.
-  claim if is_typing
-      and (old self).view() is some(shown)
-      and (event.key is :enter or (event.key is :character(' ') and shown.candidates.is_empty())) {
-    not result.pass_through
-      and result.show is none
-      and result.commit.bytes == shown.selected() + before.open
-  }
-
-  // **One owner.** A letter goes into the line once, and the application doesn't get it.
-  claim if is_typing and event.key is :character(c) and c is 'a'..='z' {
-    not result.pass_through
-      and result.commit == ""
-      and @composition.line.open
-        == before.open[..before.cursor] + [Ascii(c)] + before.open[before.cursor..]
-  }
-
-  // With a line, each editing key is consumed, makes its own edit once, and does nothing else. That
-  // includes whether Backspace erases or undoes.
-  claim if is_typing and not before.is_empty() and edit_by(event.key) is some(change) {
-    @composition.line.is_edit_of(before, change)
-      and result.commit == ""
-      and not result.pass_through
-      and identical(@vocabulary, old @vocabulary)
-  }
-
-  // A digit with no candidate is consumed, and does nothing.
-  claim if is_typing
-      and event.key is :character(c)
-      and c is '0'..='9'
-      and (old self).view() is some(shown)
-      and shown.candidates.get(c - '1') is none {
-    not result.pass_through and has_done_nothing(old self, self, result)
-  }
-
-  // Looking through the candidates keeps the line, and Escape drops it. Neither commits or teaches.
-  claim if is_typing
-      and not before.is_empty()
-      and (is_browsing(event.key) or event.key is :escape) {
-    (if event.key is :escape { result.show is none } else { @composition.line == before })
-      and result.commit == ""
-      and not result.pass_through
-      and identical(@vocabulary, old @vocabulary)
-  }
-
-  // With no line, only a letter or a mark is taken from the application, and a shortcut never is.
-  claim if event.stroke is not :release and not result.pass_through {
-    is_typing and (not before.is_empty() or event.key is :character('a'..='z') or mark != "")
-  }
-
-  // Nor is Shift, or a key that has no meaning here, such as Tab.
-  claim if is_typing and event.key is :shift | :other | :character(0..=0x1f | 0x7f) {
-    result.pass_through
-  }
-
-  // A key that the application gets may finish the line, but doesn't edit it.
-  claim if result.pass_through {
-    (@composition.line == before and result.commit == "")
-      or ((is_typing or ends_a_tap) and @composition.line.is_empty())
-  }
-
-  // Only punctuation and a tap of Shift act on both sides.
-  claim if result.pass_through
-      and not ends_a_tap
-      and not (is_typing and is_punctuation(event.key)) {
-    has_done_nothing(old self, self, result)
-  }
-
-  // What's committed doesn't stay in the line to be committed again.
-  claim if result.commit != "" { @composition.line.is_empty() }
-
-  // No other key acts as it comes up, whoever gets the release.
-  claim if event.stroke is :release and not ends_a_tap { has_done_nothing(old self, self, result) }
-
-  // A release is only consumed if the key's press was, and all of its repeats.
-  claim if @field is :text and event.stroke is :release {
-    result.pass_through == not (old @hidden_keys).has(event.code)
-  }
-
-  claim if @field is :text {
-    every code: u32 {
-      @hidden_keys.has(code)
-        == if code != event.code {
-          (old @hidden_keys).has(code)
-        } else {
-          not result.pass_through
-            and (event.stroke is :press
-              or (event.stroke is :repeat and (old @hidden_keys).has(code)))
-        }
-    }
-  }
+  // **Forgotten.** A phrase only comes back by a key that chooses it.
+  claim KeyCall.new(old self, event, self, result).teaches_only_its_choice()
 
   // **Undo.**
   claim selects_reversibly(old self, self, result)
@@ -341,14 +192,11 @@ export fn Engine.key(edit self, event: KeyEvent) -> Instructions {
   // **Apostrophe.** What's shown and what's committed are spelled by the letters that were typed.
   claim if result.show is some(view) { view.offers_only_readings_of(@composition.line.open) }
   claim if result.commit != "" {
-    is_conversion_of(result.commit, (old @composition.line).typed(), mark)
-  }
-
-  // **Forgotten.** A phrase only comes back by a key that chooses it.
-  claim every text: List<u8> {
-    if @remembers(text) and not (old self).remembers(text) {
-      is_typing and (old self).is_chosen_by(event.key, text)
-    }
+    is_conversion_of(
+      result.commit,
+      (old @composition.line).typed(),
+      KeyCall.new(old self, event, self, result).mark(),
+    )
   }
 
   if @field is not :text { return @instructions(pass_through: true) }
