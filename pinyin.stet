@@ -140,9 +140,9 @@ export fn Engine.set_mode(edit self, mode: Mode) -> Instructions {
 
   claim identical(@hidden_keys, old @hidden_keys)
 
-  // **Apostrophe.**
+  // This only gives a commit's shape. `Composition` claims the apostrophe rule.
   claim if result.commit != "" {
-    is_conversion_of(result.commit, (old @composition.line).typed(), "")
+    ends_with_rest_and_mark(result.commit, (old @composition.line).typed(), "")
   }
 
   // **Passwords.**
@@ -189,10 +189,10 @@ export fn Engine.key(edit self, event: KeyEvent) -> Instructions {
   // **Undo.**
   claim selects_reversibly(old self, self, result)
 
-  // **Apostrophe.** What's shown and what's committed are spelled by the letters that were typed.
-  claim if result.show is some(view) { view.offers_only_readings_of(@composition.line.open) }
+  // These only give an answer's shape. `Composition` claims the apostrophe rule.
+  claim if result.show is some(view) { view.offers_nothing_without(@composition.line.open) }
   claim if result.commit != "" {
-    is_conversion_of(
+    ends_with_rest_and_mark(
       result.commit,
       (old @composition.line).typed(),
       KeyCall.new(old self, event, self, result).mark(),
@@ -245,10 +245,10 @@ export fn Engine.click(edit self, number: Int) -> Instructions {
   // **Undo.**
   claim selects_reversibly(old self, self, result)
 
-  // **Apostrophe.** What's shown and what's committed are spelled by the letters that were typed.
-  claim if result.show is some(view) { view.offers_only_readings_of(@composition.line.open) }
+  // These only give an answer's shape. `Composition` claims the apostrophe rule.
+  claim if result.show is some(view) { view.offers_nothing_without(@composition.line.open) }
   claim if result.commit != "" {
-    is_conversion_of(result.commit, (old @composition.line).typed(), "")
+    ends_with_rest_and_mark(result.commit, (old @composition.line).typed(), "")
   }
 
   // **Forgotten.** A phrase only comes back by a click that chooses it.
@@ -303,7 +303,7 @@ export fn Engine.forget(edit self, text: [u8]) -> Forgetting {
   // **What I see.** The daemon is given the page that the next choice is made from.
   claim result.instructions.show == @view()
   claim if result.instructions.show is some(view) {
-    view.can_be_chosen_from() and view.offers_only_readings_of(@composition.line.open)
+    view.can_be_chosen_from() and view.offers_nothing_without(@composition.line.open)
   }
 
   // **Passwords.**

@@ -116,9 +116,10 @@ spec fn selects_reversibly(before: Engine, after: Engine, answer: Instructions) 
   }
 }
 
-// Whether the text is some phrases that the first letters spell, then all the other letters, and
-// then the mark.
-spec fn is_conversion_of(text: [u8], typed: [Ascii], mark: Str) -> Bool {
+// Whether the text is some phrases, then the rest of the letters, if any, and then the mark. The
+// phrases' pinyin may be made up, so any text will do before the mark. The apostrophe rule, and
+// that a commit leaves no letter behind, are in the claims on `Composition` and `Composition.run`.
+spec fn ends_with_rest_and_mark(text: [u8], typed: [Ascii], mark: Str) -> Bool {
   any done: Line {
     done.typed() == typed
       and done.is_spelled_as_typed()

@@ -10,9 +10,11 @@ import ./vocabulary { Vocabulary }
 // The menu is only ranked when the line changes or a phrase is forgotten, and is then shown again.
 // Showing and choosing both read it as it stands, so nothing can reorder it between the two.
 pub type Composition { pub readonly line: Line, splits: Splits, menu: Menu }
-  // **Apostrophe.** The candidates are for the letters as they are now, whatever has been edited.
+  // **Apostrophe.** The candidates are for the letters as they are now, whatever has been edited,
+  // and each selection is spelled by the letters that it replaced.
   claim every candidate in @menu.candidates { candidate.reads(@line.open, 0) }
   claim @line.is_spelled_as_typed()
+  // `forget` ranks these again.
   claim @splits.typed == @line.open
 
 pub type Command =
@@ -59,7 +61,10 @@ pub spec fn View.can_be_chosen_from(self) -> Bool {
   }
 }
 
-pub spec fn View.offers_only_readings_of(self, letters: [Ascii]) -> Bool {
+// Whether each text could stand for the first letters, under some pinyin. That may be made up, so
+// this only rules out candidates with no letters. The apostrophe rule is in the claims on
+// `Composition`, whose candidates have their own pinyin, and `view` claims to show just those.
+pub spec fn View.offers_nothing_without(self, letters: [Ascii]) -> Bool {
   every text in @candidates {
     any candidate: Candidate { candidate.text == text and candidate.reads(letters, 0) }
   }
@@ -86,6 +91,8 @@ pub fn Composition.run(edit self, command: Command, vocabulary: Vocabulary) -> L
   claim if command is :change(change) { result is none and @line.is_edit_of(old @line, change) }
 
   claim if result is not none { @line.is_empty() }
+
+  // **Apostrophe.** A finished line has all of its letters, and they spell what was selected.
   claim if result is some(done) {
     done.typed() == (old @line).typed() and done.is_spelled_as_typed()
   }
@@ -199,7 +206,7 @@ pub fn Composition.view(self) -> View? {
   }
 
   claim if result is some(view) { view.can_be_chosen_from() }
-  claim if result is some(view) { view.offers_only_readings_of(@line.open) }
+  claim if result is some(view) { view.offers_nothing_without(@line.open) }
 
   if @line.is_empty() { return none }
 
