@@ -178,7 +178,8 @@ pub spec fn Line.is_undo_of(self, before: Line) -> Bool {
 pub fn Line.select(edit self, candidate: Candidate) {
   require candidate.covered <= @open.size
 
-  // **Undo.** Selecting loses no letter.
+  // **Undo.** Selecting loses no letter, and leaves the line ready for Backspace to undo it.
+  claim @has_just_selected_from(old self)
   claim @typed() == (old self).typed()
   claim @selected_bytes() == (old self).selected_bytes() + candidate.text.bytes
 
@@ -233,15 +234,4 @@ fn Line.undo(edit self) {
   depths: List<Size> = (latest.depths + @depths).map(depth => min(depth, @selections.size))
   (@open, @depths) = (latest.letters + @open, depths)
   @cursor = @open.size
-}
-
-// **Undo.** Backspace after any selection restores the letters and the earlier selections.
-pub fn backspace_undoes_a_selection(before: Line, candidate: Candidate) -> Bool {
-  require candidate.covered <= before.open.size
-  claim result
-
-  var line = before
-  line.select(candidate)
-  line.apply(:backspace)
-  line.open == before.open and line.selections == before.selections
 }
