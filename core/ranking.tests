@@ -1,3 +1,5 @@
+// Tests `rank`, and through it the searches in readings.stet and sentences.stet.
+
 import ./samples { ascii, sample_dictionary }
 import ./words { Character, Syllable, Word, line_of, pinyin_of, syllables_of, text_of }
 
@@ -11,25 +13,13 @@ fn first_four(typed: Str, learned: Str) -> Text {
   ranked(typed, learned).first_items(4).map(candidate => candidate.text).join(" ")
 }
 
-test first_four {
-  "", ""                                => ""
-  "v", ""                               => ""
-  "nihao", ""                           => "你好 你 尼 泥"
-  "shijian", ""                         => "时间 事件 实践 是"
-  "fangan", ""                          => "方案 反感 放 方"
-  "xian", ""                            => "先 现 线 西安"
-  "xi'an", ""                           => "西安 西 洗 喜"
-  "fan'gan", ""                         => "反感 饭 反"
-  "celue", ""                           => "策略 策"
-  "celu", ""                            => "策略 策"
-  "zg", ""                              => "中国 这个 在 这"
-  "zhrmghg", ""                         => "中华人民共和国 这 中 种"
-  "xi", ""                              => "西 洗 喜 想"
-  "xi'", ""                             => "西 洗 喜"
-  "shi", "诗\tshi\t1\n石\tshi\t2"       => "石 诗 是 时"
-  "nihao", "倪浩\tni hao\t1\n泥\tni\t9" => "倪浩 你好 泥 你"
-  "xi", "想\txiang\t99"                 => "西 洗 喜 想"
+fn best(typed: Str, learned: Str) -> Text { ranked(typed, learned)[0].text }
+
+fn listed(typed: Str, dictionary: Str) -> Text {
+  ranked(typed, "", dictionary).map(candidate => candidate.text).join(" ")
 }
+
+// ---- Readings ----
 
 test "a candidate knows which letters it stands for" {
   candidates = ranked("'xi''an")
@@ -39,35 +29,6 @@ test "a candidate knows which letters it stands for" {
 
 test "a phrase that can be read in a trillion ways is found at once" {
   expect ranked("n".repeat(60), "", "嗯\t{"nn ".repeat(44)}")[0].covered == 60
-}
-
-fn best(typed: Str, learned: Str) -> Text { ranked(typed, learned)[0].text }
-
-test best {
-  "woaibeijingtiananmen", ""   => "我爱北京天安门"
-  "jintiantianqihenhao", ""    => "今天天气很好"
-  "woquxian", ""               => "我去先"
-  "woquxi'an", ""              => "我去西安"
-  "woquxian", "西安\txi an\t3" => "我去西安"
-  "wxhzg", ""                  => "我喜欢中国"
-  "niha", ""                   => "你好"
-  "woaivni", ""                => "我爱"
-}
-
-test "a sentence comes before its first words" {
-  expect first_four("nihaoma", "") == "你好吗 你好 你 尼"
-  sentence = ranked("ni'haoma'")[0]
-  expect sentence.words.map(word => word.text) == ["你好", "吗"]
-  expect sentence.ends == [2, 6, 8] and sentence.covered == 9
-}
-
-test "a very long line is offered a sentence at a time" {
-  expect best("wo".repeat(500), "") == "我".repeat(32)
-}
-
-test "a guessed phrase comes first if it reaches further than a sentence may" {
-  dictionary = "我\two\t999999\n哈\tha\t9999\n长\t{"wo ".repeat(32)}hao"
-  expect ranked("wo".repeat(32) + "ha", "", dictionary)[0].text == "长"
 }
 
 type Typed = whole(Syllable) | initial(Syllable) | apostrophe
@@ -127,6 +88,60 @@ test "a syllable is offered from its first letter on, however it's spelled" {
   }
 }
 
+// ---- The order of phrases ----
+
+test first_four {
+  "", ""                                => ""
+  "v", ""                               => ""
+  "nihao", ""                           => "你好 你 尼 泥"
+  "shijian", ""                         => "时间 事件 实践 是"
+  "fangan", ""                          => "方案 反感 放 方"
+  "xian", ""                            => "先 现 线 西安"
+  "xi'an", ""                           => "西安 西 洗 喜"
+  "fan'gan", ""                         => "反感 饭 反"
+  "celue", ""                           => "策略 策"
+  "celu", ""                            => "策略 策"
+  "zg", ""                              => "中国 这个 在 这"
+  "zhrmghg", ""                         => "中华人民共和国 这 中 种"
+  "xi", ""                              => "西 洗 喜 想"
+  "xi'", ""                             => "西 洗 喜"
+  "shi", "诗\tshi\t1\n石\tshi\t2"       => "石 诗 是 时"
+  "nihao", "倪浩\tni hao\t1\n泥\tni\t9" => "倪浩 你好 泥 你"
+  "xi", "想\txiang\t99"                 => "西 洗 喜 想"
+}
+
+test "a guess at the first syllable comes after an exact spelling" {
+  expect listed("ahao", "爱好\tai hao\t100\n阿浩\ta hao") == "阿浩 爱好"
+}
+
+test "lu is a guess at lüe, but isn't lü" {
+  dictionary = "略\tlue\t100\n绿\tlv\t100\n路\tlu"
+  expect listed("lu", dictionary) == "路 略"
+  expect listed("lu'", dictionary) == "路"
+}
+
+// No real syllables were found that do this. Here nn'na'na is a guess, and n'n'nana isn't.
+test "a phrase isn't ranked as a guess if another split reads it without one" {
+  expect ranked("nnnana", "", "甲\tnnan na nana\n乙\tna\t100")[0].text == "甲"
+}
+
+// ---- Sentences ----
+
+test best {
+  "woaibeijingtiananmen", ""   => "我爱北京天安门"
+  "jintiantianqihenhao", ""    => "今天天气很好"
+  "woquxian", ""               => "我去先"
+  "woquxi'an", ""              => "我去西安"
+  "woquxian", "西安\txi an\t3" => "我去西安"
+  "wxhzg", ""                  => "我喜欢中国"
+  "niha", ""                   => "你好"
+  "woaivni", ""                => "我爱"
+}
+
+test "a very long line is offered a sentence at a time" {
+  expect best("wo".repeat(500), "") == "我".repeat(32)
+}
+
 type Ending = List<Syllable> where 1 <= it.size <= 4
 
 test "a sentence's words don't depend on how far along the line they are" (
@@ -160,8 +175,17 @@ test "a dictionary without weights still lets preferences shape a sentence" {
   expect ranked("tahao", "她\tta\t1", dictionary)[0].text == "她好"
 }
 
-fn listed(typed: Str, dictionary: Str) -> Text {
-  ranked(typed, "", dictionary).map(candidate => candidate.text).join(" ")
+test "one choice of a rare word doesn't take over a sentence" {
+  expect best("woshiren", "诗\tshi\t1") == "我是人"
+}
+
+// ---- Which candidate leads ----
+
+test "a sentence comes before its first words" {
+  expect first_four("nihaoma", "") == "你好吗 你好 你 尼"
+  sentence = ranked("ni'haoma'")[0]
+  expect sentence.words.map(word => word.text) == ["你好", "吗"]
+  expect sentence.ends == [2, 6, 8] and sentence.covered == 9
 }
 
 test "a sentence gives way to a rare phrase that covers as much, unless that's a guess" {
@@ -170,27 +194,13 @@ test "a sentence gives way to a rare phrase that covers as much, unless that's a
   expect listed("niha", dictionary) == "你哈 你好 你"
 }
 
+test "a guessed phrase comes first if it reaches further than a sentence may" {
+  dictionary = "我\two\t999999\n哈\tha\t9999\n长\t{"wo ".repeat(32)}hao"
+  expect ranked("wo".repeat(32) + "ha", "", dictionary)[0].text == "长"
+}
+
 test "a sentence and a phrase with the same text are listed once" {
   expect listed("niha", "你\tni\t100\n好\thao\t100\n你好\tni hao\n哈哈\tha ha") == "你好 你"
-}
-
-test "a guess at the first syllable comes after an exact spelling" {
-  expect listed("ahao", "爱好\tai hao\t100\n阿浩\ta hao") == "阿浩 爱好"
-}
-
-test "lu is a guess at lüe, but isn't lü" {
-  dictionary = "略\tlue\t100\n绿\tlv\t100\n路\tlu"
-  expect listed("lu", dictionary) == "路 略"
-  expect listed("lu'", dictionary) == "路"
-}
-
-// No real syllables were found that do this. Here nn'na'na is a guess, and n'n'nana isn't.
-test "a phrase isn't ranked as a guess if another split reads it without one" {
-  expect ranked("nnnana", "", "甲\tnnan na nana\n乙\tna\t100")[0].text == "甲"
-}
-
-test "one choice of a rare word doesn't take over a sentence" {
-  expect best("woshiren", "诗\tshi\t1") == "我是人"
 }
 
 test "a line of whole syllables is read as it was typed, however long it is" {
