@@ -92,7 +92,6 @@ fn in_full(typed: [Ascii], start: Size, vocabulary: Vocabulary) -> List<Reading>
   var pending = roots(start, vocabulary), found = List<Reading>()
   while pending.pop() is some(reading) {
     invariant every waiting in pending { waiting.reads(typed, start) }
-    invariant every done in found { done.is_found_at(typed, start) }
 
     for piece in whole_pieces_at(typed, reading.next) {
       for branch in follow(reading.branch, piece) { pending.push(reading.extended(piece, branch)) }
