@@ -12,7 +12,9 @@ import ./vocabulary { Vocabulary }
 pub data Reading {
   branch: Branch,
   is_learned: Bool,
+  // Where the letters that it hasn't read begin.
   next: Size,
+  // Where each of its syllables ends in what was typed.
   ends: List<Size> = [],
   // Whether a whole syllable was read as the start of a longer one.
   is_guess: Bool = false,
@@ -49,6 +51,7 @@ pub fn all_at(splits: Splits, start: Size, vocabulary: Vocabulary) -> List<Readi
   require start <= splits.typed.size
   claim every reading in result { reading.is_found_at(splits.typed, start) }
 
+  // One that both searches find is kept once, or all of its homophones would be sorted twice.
   split = along_splits(splits, start, vocabulary)
   missed = in_full(splits.typed, start, vocabulary)
     .filter(reading => not split.any(known => known.place() == reading.place()))
