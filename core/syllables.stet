@@ -113,11 +113,11 @@ fn pieces_at(typed: [Ascii], start: Size, fit_of: fn(Str, Ascii?) -> Fit) -> Lis
   claim every piece in result { is_unbroken(typed, start, piece) }
   claim if start < typed.size and typed[start] != '\'' { not result.is_empty() }
 
-  var pieces = List<Piece>()
+  var pieces = List<Piece>(), written = ""
   for last in start..min(start + max_syllable_size, typed.size) {
     if typed[last] == '\'' { break }
     end = last + 1
-    written = Text.of(copy typed[start..end])
+    written.push(typed[last])
     letters = standard_form(written)
     fit = fit_of(letters, typed.get(end))
     if fit is not :stray or last == start {

@@ -29,10 +29,13 @@ fn total_weights(dictionary: [Phrase]) -> Total {
 }
 
 fn total_choices(learned: [Phrase]) -> Total {
-  Total {
-    sum: learned.sum(phrase => F64(phrase.times_chosen)),
-    phrase_count: learned.count(phrase => phrase.times_chosen > 0),
+  var total = Total { sum: 0.0, phrase_count: 0 }
+  for phrase in learned {
+    total.sum += F64(phrase.times_chosen)
+    if phrase.times_chosen > 0 { total.phrase_count += 1 }
   }
+
+  total
 }
 
 // Learned phrases are weighed as if this many other words had been chosen too, so that a new user's
